@@ -1,0 +1,81 @@
+fn fields_of(source: Str, line: Str) -> Fields? { Pattern(source).read(line) }
+
+test "holes are filled from the line" {
+  expect fields_of("at <function> (<file>:<line>:<column>)", "at größe (C:/a (x86)/b.js:12:5)")
+    == Fields { function: "größe", file: "C:/a (x86)/b.js", line: "12", column: "5" }
+
+  expect fields_of("<error>: <text>", "a.B$C: no: really") == Fields { error: "a.B$C" }
+  expect fields_of("#<number> <function>(<arguments>)", "#7 main.(*T).run(0x1, 2)")
+    == Fields { function: "main.(*T).run" }
+}
+
+test "a pattern has to match the whole line" {
+  line = each("", "at f", "at f:", "at :1", "at f:x", "at f:1 ", "so at f:1")
+  expect fields_of("at <function>:<line>", line) is none
+}
+
+test "only the text and arguments holes may be empty" {
+  expect fields_of(each("(<text>)", "(<arguments>)"), "()") == Fields {}
+  hole = each("function", "file", "line", "column", "error", "number")
+  expect fields_of("(<{hole}>)", "()") is none
+}
+
+test "an optional part is taken if it can be" {
+  source = "<file>[:<line>[:<column>]]"
+  expect fields_of(source, "a") == Fields { file: "a" }
+  expect fields_of(source, "a:1") == Fields { file: "a", line: "1" }
+  expect fields_of(source, "a:1:2") == Fields { file: "a", line: "1", column: "2" }
+  expect fields_of(source, "a:1:b") == Fields { file: "a:1:b" }
+}
+
+test "a backslash makes a character stand for itself" {
+  expect fields_of(`\[\<<function>>\]\\`, `[<f>]\`) == Fields { function: "f" }
+}
+
+test "a hole never ends inside a character" {
+  expect fields_of("<function><file>", "éa") == Fields { function: "é", file: "a" }
+}
+
+test "a mistake in a pattern is refused" {
+  expect Pattern("at <name>") fails BadPattern { problem: :unknown_hole("name"), .. }
+  expect Pattern("at <file") fails BadPattern { problem: :unclosed_hole, .. }
+  expect Pattern(each("[a", "a]", "[[a]")) fails BadPattern { problem: :unpaired_bracket, .. }
+  expect Pattern(`a\`) fails BadPattern { problem: :dangling_backslash, .. }
+  expect "{BadPattern { pattern: "at <name>", problem: :unknown_hole("name") }}"
+    == "the pattern `at <name>` has the unknown hole <name>"
+}
+
+test "a long line that nearly matches is refused quickly" {
+  expect fields_of("<text> <function> <file> <text>!", "a ".repeat(20_000)) is none
+}
+
+type Part = free_text | digit_run | colon | optional_colon
+type Symbol = one | colon | letter
+
+// Tries every way to match, and remembers nothing.
+fn matches_slowly(parts: [Part], line: [Symbol]) -> Bool {
+  [part, ..] = parts else return line.is_empty()
+  run = line.find_where(symbol => symbol != :one) else line.size
+  for size in 0..=line.size {
+    is_colon = size == 1 and line[0] == :colon
+    fits = match part {
+      :free_text => true
+      :digit_run => size > 0 and size == run
+      :colon => is_colon
+      :optional_colon => is_colon or size == 0
+    }
+
+    if fits and matches_slowly(parts[1..], line[size..]) { return true }
+  }
+
+  false
+}
+
+type Parts = List<Part> where it.size <= 6
+type Symbols = List<Symbol> where it.size <= 8
+
+test "remembering failures loses no match" (parts: Parts, symbols: Symbols) {
+  source = parts.map(part => ["<text>", "<line>", ":", "[:]"][Int(part)]).join("")
+  line = symbols.map(symbol => ["1", ":", "a"][Int(symbol)]).join("")
+  expect (fields_of(source, line) is not none) == matches_slowly(parts, symbols)
+}
