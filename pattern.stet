@@ -21,7 +21,12 @@ type Step = literal(Text) | hole(Hole) | optional(Size)
 
 pub data BadPattern { pattern: Text, problem: Problem }
 
-pub type Problem = unknown_hole(Text) | unclosed_hole | unpaired_bracket | dangling_backslash
+pub type Problem =
+  | unknown_hole(Text)
+  | unclosed_hole
+  | unpaired_bracket
+  | dangling_backslash
+  | names_no_code
 
 BadPattern is Shown {
   fn text(self) -> Text {
@@ -30,6 +35,7 @@ BadPattern is Shown {
       :unclosed_hole => "has a < with no >"
       :unpaired_bracket => "has a square bracket with no partner"
       :dangling_backslash => "ends in a backslash"
+      :names_no_code => "has neither <function> nor <file>"
     }
 
     "the pattern `{@pattern}` {reason}"
@@ -79,6 +85,8 @@ pub fn Pattern.new(source: Str) -> Pattern fails BadPattern {
   if not literal.is_empty() { steps.push(:literal(literal)) }
   Pattern { steps }
 }
+
+pub fn Pattern.has(self, hole: Hole) -> Bool { @steps.has(:hole(hole)) }
 
 // Matches the whole of a line, and returns `earlier` with the fields that this pattern fills.
 pub fn Pattern.read(self, line: Str, earlier: Fields = Fields {}) -> Fields? {

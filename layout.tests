@@ -1,0 +1,42 @@
+// Each entry's text, with a frame's function in front of it.
+fn outline(format: Format, trace: Str) -> List<Text> {
+  format.read(trace).map(entry => match entry.site {
+    some(site) => "{site.function}={entry.text}"
+    none => "{entry.text}"
+  })
+}
+
+test "a line is a frame if a pattern matches it, whatever its margin and line end" {
+  expect outline(Format(["at <function>:<line>"]), "oops\n\tat f:1\r\n\n | at g:2 \nat home")
+    == ["oops\n", "f=\tat f:1\r\n", "\n", "g= | at g:2 \n", "at home"]
+}
+
+test "the first pattern that matches is used" {
+  format = Format(["at new <function>", "at <function>"])
+  expect outline(format, "at new A\nat b") == ["A=at new A\n", "b=at b"]
+}
+
+test "a frame of several lines needs all of them" {
+  format = Format(["<function>()\n  <file>:<line>"])
+  expect outline(format, "bad()\nf()\n\ta.go:1\ng()") == ["bad()\n", "f=f()\n\ta.go:1\n", "g()"]
+  expect format.read("f()\n\ta.go:1")[0].site
+    == Site { function: "f", file: "a.go", line: "1", column: "" }
+}
+
+test "source lines belong to their frame only if the format has them" {
+  trace = " in f\n  in = 1\n  ^\n in g\n oops\n"
+  expect outline(Format(["in <function>"], has_source_lines: true), trace)
+    == ["f= in f\n  in = 1\n  ^\n", "g= in g\n", " oops\n"]
+
+  expect outline(Format(["in <function>"]), " in f\n  ^\n") == ["f= in f\n", "  ^\n"]
+}
+
+test "a frame pattern has to name a function or a file" {
+  expect Format([each("", "at <text>:<line>")]) fails BadPattern { problem: :names_no_code, .. }
+}
+
+test "the entries make up the trace" (trace: Text, has_source_lines: Bool) {
+  format =
+    Format(["<function>:<line>\n<file>", "<function> <text>"], has_source_lines: has_source_lines)
+  expect format.read(trace).map(entry => entry.text).join("") == trace
+}
