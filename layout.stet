@@ -39,13 +39,13 @@ fn FramePattern.new(source: Str) -> FramePattern fails BadPattern {
 }
 
 // The entries' texts, put together, are the trace.
-pub fn Format.read(self, trace: Str) -> List<Entry> {
+pub fn entries_of(format: Format, trace: Str) -> List<Entry> {
   from trace
 
   lines = trace.split_inclusive('\n')
   var entries = List<Entry>(), next_line = 0, start = 0
   while next_line < lines.size {
-    (site, line_count) = @read_entry(lines[next_line..])
+    (site, line_count) = format.read_entry(lines[next_line..])
     end = start + lines[next_line..next_line + line_count].sum(line => line.size)
     entries.push(Entry { text: trace[start..end], site })
     next_line += line_count

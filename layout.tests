@@ -1,6 +1,6 @@
 // Each entry's text, with a frame's function in front of it.
 fn outline(format: Format, trace: Str) -> List<Text> {
-  format.read(trace).map(entry => match entry.site {
+  entries_of(format, trace).map(entry => match entry.site {
     some(site) => "{site.function}={entry.text}"
     none => "{entry.text}"
   })
@@ -19,7 +19,7 @@ test "the first pattern that matches is used" {
 test "a frame of several lines needs all of them" {
   format = Format(["<function>()\n  <file>:<line>"])
   expect outline(format, "bad()\nf()\n\ta.go:1\ng()") == ["bad()\n", "f=f()\n\ta.go:1\n", "g()"]
-  expect format.read("f()\n\ta.go:1")[0].site
+  expect entries_of(format, "f()\n\ta.go:1")[0].site
     == Site { function: "f", file: "a.go", line: "1", column: "" }
 }
 
@@ -38,5 +38,5 @@ test "a frame pattern has to name a function or a file" {
 test "the entries make up the trace" (trace: Text, has_source_lines: Bool) {
   format =
     Format(["<function>:<line>\n<file>", "<function> <text>"], has_source_lines: has_source_lines)
-  expect format.read(trace).map(entry => entry.text).join("") == trace
+  expect entries_of(format, trace).map(entry => entry.text).join("") == trace
 }

@@ -1,0 +1,57 @@
+// Turns entries and their fates into the pieces of the short trace.
+
+import ./folding { Fate, Reason }
+import ./layout { Entry, margin_of }
+
+// A part of the short trace. The text has its line ends.
+pub data Piece { text: Text, kind: Kind }
+
+pub type Kind = message | frame | fold(Fold)
+
+pub data Fold { reason: Reason, count: Size }
+
+// The number of the original frames that this piece stands for.
+pub fn Piece.frame_count(self) -> Size {
+  match @kind {
+    :message => 0
+    :frame => 1
+    :fold(fold) => fold.count
+  }
+}
+
+// Neighbors that are hidden for the same reason make one fold.
+pub fn gather(entries: [Entry], fates: [Fate]) -> List<Piece> {
+  var pieces = List<Piece>(), start = 0
+  while start < entries.size {
+    var end = start + 1
+    if fates[start] is some(reason) {
+      while end < entries.size and fates[end] == reason { end += 1 }
+      fold = Fold { reason, count: end - start }
+      text = fold_line(fold, entries[start].text, entries[end - 1].text)
+      pieces.push(Piece { text, kind: :fold(fold) })
+    } else {
+      entry = entries[start]
+      pieces.push(Piece {
+        text: entry.text,
+        kind: if entry.site is none { :message } else { :frame },
+      })
+    }
+
+    start = end
+  }
+
+  pieces
+}
+
+// The line is indented like the first frame that it hides, and ends like the last.
+fn fold_line(fold: Fold, first: Str, last: Str) -> Text {
+  line_end = if last.ends_with("\r\n") { "\r\n" } else if last.ends_with("\n") { "\n" } else { "" }
+  "{margin_of(first)}... {fold.description()}{line_end}"
+}
+
+fn Fold.description(self) -> Text {
+  frames = if @count == 1 { "frame" } else { "frames" }
+  match @reason {
+    :library => "{@count} library {frames}"
+  }
+}
