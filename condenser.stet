@@ -1,4 +1,5 @@
-// Shortens a stack trace by folding library frames, and keeps the user's own code in view.
+// Shortens a stack trace by folding recursion and library frames, and keeps the user's own code in
+// view.
 
 pub module
 
@@ -38,7 +39,7 @@ pub fn condense(
     :innermost_last => folding.decide(entries.reversed(), rules).reversed()
   }
 
-  kept = pieces.gather(entries, fates)
+  kept = pieces.gather(entries, fates, format.order)
   Condensed {
     text: kept.map(piece => piece.text[..]).join(""),
     pieces: kept,

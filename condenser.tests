@@ -54,3 +54,57 @@ test "text without frames comes back as it was" {
   condensed = condense(text, downward, [])
   expect condensed.text == text and condensed.frame_count == 0
 }
+
+test "a cycle is shown once" {
+  expect short("E my1 my1 my1 my1 my2") == "E my1 [3 frames repeating the 1 above] my2"
+  expect short("E my1 a my1 a my1 my2") == "E my1 a [3 frames repeating the 2 above] my2"
+  expect short("my2 my1 a my1 a E", upward) == "my2 [2 frames repeating the 2 below] my1 a E"
+}
+
+test "a cycle of any length is found" {
+  length = each(2, 3, 50, 700)
+  round = List.filled_by(length, at => "my{at}").join(" ")
+  expect short("E {round} {round} {round} mymain")
+    == "E {round} [{2 * length} frames repeating the {length} above] mymain"
+}
+
+test "a cycle may have repeats of its own" {
+  expect short("E my1 my2 my1 my1 my2 my1 my1 my2 my1")
+    == "E my1 my2 my1 [6 frames repeating the 3 above]"
+
+  expect short("E " + "my1 {"my2 ".repeat(9)}".repeat(3))
+    == "E my1 my2 [8 frames repeating the 1 above] [20 frames repeating the 10 above]"
+}
+
+test "recursion in no fixed order is folded" {
+  expect short("E my:1 my:2 my:2 my:1 my:1 my:1 my:2 my:1 my:2 my:2 mymain")
+    == "E my:1 my:2 [8 frames repeating ones above] mymain"
+}
+
+test "calls from different lines or files don't repeat each other" {
+  words = "E my:1 my:2 my:3 my:4"
+  expect short(words) == words
+  trace = "at my in a\nat my in b\nat my in c\n"
+  expect condense(trace, downward, ["my"]).text == trace
+}
+
+test "own frames that just come up again aren't recursion" {
+  words = each("E my1 my1 my2", "E my1 my2 my3 my1 my2 my4")
+  expect short(words) == words
+}
+
+test "library frames are folded inside a cycle's first round" {
+  expect short("E " + "my1 a b c ".repeat(3))
+    == "E my1 [3 library frames] [8 frames repeating the 4 above]"
+}
+
+test "deep recursion in a library shows what recursed, and shallow recursion doesn't" {
+  expect short("E a b c d {"e f g ".repeat(5)} h i j my1")
+    == "E a [3 library frames] e f g [12 frames repeating the 3 above] [3 library frames] my1"
+
+  expect short("E a b c d {"e f g ".repeat(4)} h i j my1") == "E a [18 library frames] my1"
+}
+
+test "recursion isn't followed across a message" {
+  expect short("E my1 my2 F my1 my2 my3") == "E my1 my2 F my1 my2 my3"
+}

@@ -1,7 +1,7 @@
 // Turns entries and their fates into the pieces of the short trace.
 
 import ./folding { Fate, Reason }
-import ./layout { Entry, margin_of }
+import ./layout { Entry, Order, margin_of }
 
 // A part of the short trace. The text has its line ends.
 pub data Piece { text: Text, kind: Kind }
@@ -20,14 +20,14 @@ pub fn Piece.frame_count(self) -> Size {
 }
 
 // Neighbors that are hidden for the same reason make one fold.
-pub fn gather(entries: [Entry], fates: [Fate]) -> List<Piece> {
+pub fn gather(entries: [Entry], fates: [Fate], order: Order) -> List<Piece> {
   var pieces = List<Piece>(), start = 0
   while start < entries.size {
     var end = start + 1
     if fates[start] is some(reason) {
       while end < entries.size and fates[end] == reason { end += 1 }
       fold = Fold { reason, count: end - start }
-      text = fold_line(fold, entries[start].text, entries[end - 1].text)
+      text = fold_line(fold, order, entries[start].text, entries[end - 1].text)
       pieces.push(Piece { text, kind: :fold(fold) })
     } else {
       entry = entries[start]
@@ -44,14 +44,17 @@ pub fn gather(entries: [Entry], fates: [Fate]) -> List<Piece> {
 }
 
 // The line is indented like the first frame that it hides, and ends like the last.
-fn fold_line(fold: Fold, first: Str, last: Str) -> Text {
+fn fold_line(fold: Fold, order: Order, first: Str, last: Str) -> Text {
   line_end = if last.ends_with("\r\n") { "\r\n" } else if last.ends_with("\n") { "\n" } else { "" }
-  "{margin_of(first)}... {fold.description()}{line_end}"
+  "{margin_of(first)}... {fold.description(order)}{line_end}"
 }
 
-fn Fold.description(self) -> Text {
+fn Fold.description(self, order: Order) -> Text {
   frames = if @count == 1 { "frame" } else { "frames" }
+  inward = if order == :innermost_first { "above" } else { "below" }
   match @reason {
     :library => "{@count} library {frames}"
+    :cycle(period) => "{@count} {frames} repeating the {period} {inward}"
+    :recursion => "{@count} {frames} repeating ones {inward}"
   }
 }
