@@ -1,5 +1,5 @@
-// Shortens a stack trace by folding recursion and library frames, and keeps the user's own code in
-// view.
+// Shortens a stack trace by folding recursion, library frames and tails that are shared with a
+// cause, and keeps the user's own code in view.
 
 pub module
 

@@ -108,3 +108,33 @@ test "deep recursion in a library shows what recursed, and shallow recursion doe
 test "recursion isn't followed across a message" {
   expect short("E my1 my2 F my1 my2 my3") == "E my1 my2 F my1 my2 my3"
 }
+
+test "a tail that's shared with the cause is shown only there" {
+  expect short("E my1 my2 my3 F my4 my5 my2 my3")
+    == "E my1 [2 frames shared with the trace below] F my4 my5 my2 my3"
+
+  expect short("my3 my2 my4 F my3 my2 my1 E", upward)
+    == "my3 my2 my4 F [2 frames shared with the trace above] my1 E"
+}
+
+test "a chain's tail is shown at its root" {
+  shared = "frames shared with the trace below"
+  expect short("E my1 my8 my9 F G my2 my7 my8 my9 H my3 my7 my8 my9")
+    == "E my1 [2 {shared}] F G my2 [3 {shared}] H my3 my7 my8 my9"
+}
+
+test "an error whose frames are all shared still shows where it arose" {
+  expect short("E my1 my2 my3 F my0 my1 my2 my3")
+    == "E my1 [2 frames shared with the trace below] F my0 my1 my2 my3"
+}
+
+test "only a tail of two frames or more is shared" {
+  words = each("E my1 my2 F my3 my2", "E my1 my2 my3 my4 F my1 my2 my3 my5")
+  expect short(words) == words
+}
+
+test "all the kinds of fold work together" {
+  expect short("E my1 my1 my1 a b c my2 d e f F my3 my2 d e f")
+    == "E my1 [2 frames repeating the 1 above] [3 library frames] "
+      + "[4 frames shared with the trace below] F my3 my2 [3 library frames]"
+}

@@ -1,5 +1,5 @@
 // Decides which frames to hide. Here a trace always runs from the innermost frame outward, and a
-// stack is a run of frames with no message between them.
+// stack is a run of frames with no message between them. Each stack's cause is the next one.
 
 import ./layout { Entry, Site }
 
@@ -7,6 +7,7 @@ pub type Reason =
   | library      // None of the frames is the user's own.
   | cycle(Size)  // Each frame repeats the one that's this many places further in.
   | recursion    // Each frame repeats one further in, in no fixed order.
+  | shared       // The frames are also the outermost ones of the error's cause.
 
 // A fold of one repeated frame wouldn't shorten anything.
 const min_repeats = 2
@@ -30,7 +31,7 @@ pub fn Rules.is_own(self, entry: Entry) -> Bool {
 
 // Returns a fate for each entry.
 pub fn decide(entries: [Entry], rules: Rules) -> List<Fate> {
-  var fates = List<Fate>.filled(entries.size, none), end = entries.size
+  var fates = List<Fate>.filled(entries.size, none), end = entries.size, cause = entries[..0]
   while end > 0 {
     if entries[end - 1].site is none {
       end -= 1
@@ -39,11 +40,27 @@ pub fn decide(entries: [Entry], rules: Rules) -> List<Fate> {
 
     var start = end - 1
     while start > 0 and entries[start - 1].site is not none { start -= 1 }
-    hide_in_stack(entries[start..end], rules, edit fates[start..end])
+    stack = entries[start..end]
+    tail_start = end - shared_tail_size(stack, cause)
+    hide_in_stack(entries[start..tail_start], rules, edit fates[start..tail_start])
+    fates[tail_start..end].fill(:shared)
+    cause = stack
     end = start
   }
 
   fates
+}
+
+// How many of the stack's outermost frames to hide as shared with its cause. They never include the
+// frame where its error arose.
+fn shared_tail_size(stack: [Entry], cause: [Entry]) -> Size {
+  var size = 0
+  while size < min(stack.size - 1, cause.size)
+      and stack[stack.size - 1 - size].site == cause[cause.size - 1 - size].site {
+    size += 1
+  }
+
+  if size >= min_repeats { size } else { 0 }
 }
 
 fn hide_in_stack(stack: [Entry], rules: Rules, edit fates: [Fate]) {

@@ -51,10 +51,15 @@ fn fold_line(fold: Fold, order: Order, first: Str, last: Str) -> Text {
 
 fn Fold.description(self, order: Order) -> Text {
   frames = if @count == 1 { "frame" } else { "frames" }
-  inward = if order == :innermost_first { "above" } else { "below" }
+  (inward, outward) = match order {
+    :innermost_first => ("above", "below")
+    :innermost_last => ("below", "above")
+  }
+
   match @reason {
     :library => "{@count} library {frames}"
     :cycle(period) => "{@count} {frames} repeating the {period} {inward}"
     :recursion => "{@count} {frames} repeating ones {inward}"
+    :shared => "{@count} {frames} shared with the trace {outward}"
   }
 }
