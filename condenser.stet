@@ -7,6 +7,7 @@ import ./folding
 import ./layout
 import ./pattern
 import ./pieces
+import ./signature
 
 pub type Format = layout.Format
 pub type Order = layout.Order
@@ -22,6 +23,7 @@ pub data Condensed {
   text: Text,  // The short trace, which is the pieces' texts put together.
   pieces: List<Piece>,
   frame_count: Size,  // How many frames the original had.
+  signature: Text?,   // 32 hexadecimal digits, or none if no frame was found.
 }
 
 // A frame is the user's own if its function or its file starts with one of the prefixes in `own`.
@@ -33,16 +35,22 @@ pub fn condense(
   min_library_run: RunLength = 3,
 ) -> Condensed {
   entries = layout.entries_of(format, trace)
+  outward = turned(entries, format.order)
   rules = folding.Rules { own, min_library_run }
-  fates = match format.order {
-    :innermost_first => folding.decide(entries, rules)
-    :innermost_last => folding.decide(entries.reversed(), rules).reversed()
-  }
-
+  fates = turned(folding.decide(outward, rules), format.order)
   kept = pieces.gather(entries, fates, format.order)
   Condensed {
     text: kept.map(piece => piece.text[..]).join(""),
     pieces: kept,
     frame_count: entries.count(entry => entry.site is not none),
+    signature: signature.of(outward, format),
+  }
+}
+
+// Turns a list from the order of the page to innermost first, or back.
+fn turned<T: Copy>(items: [T], order: Order) -> List<T> {
+  match order {
+    :innermost_first => copy items
+    :innermost_last => items.reversed()
   }
 }

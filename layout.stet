@@ -6,7 +6,12 @@ import ./pattern { BadPattern, Fields, Pattern }
 // next one in the same direction as its callers: below it in Java, and above it in Python.
 pub type Order = innermost_first | innermost_last
 
-pub type Format { frames: List<FramePattern>, pub readonly order: Order, has_source_lines: Bool }
+pub type Format {
+  frames: List<FramePattern>,
+  pub readonly order: Order,
+  has_source_lines: Bool,
+  errors: List<Pattern>,
+}
 
 type FramePattern { lines: List<Pattern> } where lines.size >= 1
 
@@ -19,12 +24,28 @@ pub data Entry { text: Str, site: Site? }
 
 // `frames` are tried in order, and one with line breaks describes a frame of several lines. With
 // `has_source_lines`, the lines that follow a frame and are indented further are part of it.
+// `errors` find an error's type in its message, for the signature.
 pub fn Format.new(
   frames: [Str],
   order: Order = :innermost_first,
   has_source_lines: Bool = false,
+  errors: [Str] = [],
 ) -> Format fails BadPattern {
-  Format { frames: frames.map(source => FramePattern(source)), order, has_source_lines }
+  Format {
+    frames: frames.map(source => FramePattern(source)),
+    order,
+    has_source_lines,
+    errors: errors.map(source => error_pattern(source)),
+  }
+}
+
+fn error_pattern(source: Str) -> Pattern fails BadPattern {
+  error = Pattern(content_of(source))
+  if not error.has(:error) {
+    fail BadPattern { pattern: source, problem: :names_no_error }
+  }
+
+  error
 }
 
 fn FramePattern.new(source: Str) -> FramePattern fails BadPattern {
@@ -83,6 +104,17 @@ fn FramePattern.read(self, lines: [Str]) -> Site? {
   }
 
   Site { function: fields.function, file: fields.file, line: fields.line, column: fields.column }
+}
+
+// The type of error that a line of a message names, if any.
+pub fn error_type(format: Format, line: Str) -> Str? {
+  from line
+
+  for error in format.errors {
+    if error.read(content_of(line)) is some(fields) { return fields.error }
+  }
+
+  none
 }
 
 // Python draws bars down the side of a group of errors.

@@ -40,3 +40,7 @@ test "the entries make up the trace" (trace: Text, has_source_lines: Bool) {
     Format(["<function>:<line>\n<file>", "<function> <text>"], has_source_lines: has_source_lines)
   expect entries_of(format, trace).map(entry => entry.text).join("") == trace
 }
+
+test "an error pattern has to name the error" {
+  expect Format(["at <file>"], errors: ["<text>"]) fails BadPattern { problem: :names_no_error, .. }
+}

@@ -27,6 +27,7 @@ pub type Problem =
   | unpaired_bracket
   | dangling_backslash
   | names_no_code
+  | names_no_error
 
 BadPattern is Shown {
   fn text(self) -> Text {
@@ -36,6 +37,7 @@ BadPattern is Shown {
       :unpaired_bracket => "has a square bracket with no partner"
       :dangling_backslash => "ends in a backslash"
       :names_no_code => "has neither <function> nor <file>"
+      :names_no_error => "has no <error>"
     }
 
     "the pattern `{@pattern}` {reason}"
