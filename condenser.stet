@@ -4,6 +4,7 @@
 pub module
 
 import ./folding
+import ./formats
 import ./layout
 import ./pattern
 import ./pieces
@@ -18,6 +19,11 @@ pub type Kind = pieces.Kind
 pub type Fold = pieces.Fold
 pub type Reason = folding.Reason
 pub type RunLength = folding.RunLength
+
+pub const java: Format = formats.java
+pub const python: Format = formats.python
+pub const node: Format = formats.node
+pub const go: Format = formats.go
 
 pub data Condensed {
   text: Text,  // The short trace, which is the pieces' texts put together.

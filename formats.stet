@@ -1,0 +1,54 @@
+// The formats of some common runtimes.
+//
+// The patterns are narrow on purpose. A frame that they miss is kept like a message, but a message
+// that they took for a frame could be folded away.
+
+import ./layout { Format }
+
+// A class loader and a module may come before the class, and Logback adds the jar at the end.
+const java_start = "at [<text>/][<text>/]<function>"
+const java_end = `[ [~]\[<text>\]]`
+
+pub const java = Format(
+  [
+    java_start + "$$Lambda<text>(Unknown Source)" + java_end,  // These have an address in them.
+    java_start + "(<file>:<line>)" + java_end,
+    java_start + "(Native Method)" + java_end,
+    java_start + "(Unknown Source)" + java_end,
+    java_start + "(<file>.java)" + java_end,
+    java_start + "(<file>.kt)" + java_end,
+    java_start + `(\<generated>)` + java_end,
+  ],
+  errors: [`[Exception in thread "<text>" ][Caused by: ][Suppressed: ]<error>[:<text>]`],
+)
+
+pub const python = Format(
+  [`File "<file>", line <line>[, in <function>]`],
+  order: :innermost_last,
+  has_source_lines: true,
+  errors: ["<error>[:<text>]"],
+)
+
+// The last frame is followed by a brace if the error has properties, or a comma if it's in a list.
+const node_start = "at [async ][new ]"
+const node_end = `[ {][,]`
+
+pub const node = Format(
+  [
+    node_start
+      + "<function> (eval at <text> ([file://]<file>:<number>:<number>)<text>:<line>:<column>)"
+      + node_end,
+    node_start + "<function> ([file://]<file>:<line>:<column>)" + node_end,
+    node_start + `<function> (\<anonymous>)` + node_end,
+    node_start + "<function> (index <number>)" + node_end,
+    node_start + "[file://]<file>:<line>:<column>" + node_end,
+  ],
+  errors: [`[\[cause\]: ]<error>[ \[<text>\]][: <text>]`],
+)
+
+const go_place = "\n<file>:<line>[ <text>]"
+
+pub const go = Format([
+  "<function>(<arguments>)" + go_place,
+  "created by <function>[ in goroutine <number>]" + go_place,
+])

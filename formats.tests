@@ -1,0 +1,88 @@
+// The files in fixtures/ were printed by the real runtimes, and only their folders were changed.
+
+import ./condenser
+
+const java_trace: [u8] = embed "fixtures/java.txt"
+const python_trace: [u8] = embed "fixtures/python.txt"
+const python_group_trace: [u8] = embed "fixtures/python_group.txt"
+const python_overflow_trace: [u8] = embed "fixtures/python_overflow.txt"
+const node_trace: [u8] = embed "fixtures/node.txt"
+const go_trace: [u8] = embed "fixtures/go.txt"
+
+// The number of frames, and then the folds' lines.
+fn folds_of(trace: [u8], format: Format, own: Str) -> List<Text> {
+  condensed = condenser.condense(trace.utf8_lossy(), format, [own])
+  folds = condensed.pieces.filter(piece => piece.kind is :fold(_))
+  ["{condensed.frame_count} frames"] + folds.map(piece => "{piece.text.trim_end()}")
+}
+
+fn error_types(trace: [u8], format: Format) -> List<Text> {
+  text = trace.utf8_lossy()
+  text.lines().filter_map(line => layout.error_type(format, line).map(name => "{name}"))
+}
+
+fn place_of(frame: Str, format: Format) -> Text? {
+  entries = layout.entries_of(format, frame)
+  site = try entries[0].site
+  "{site.function}|{site.file}|{site.line}"
+}
+
+test "a Java trace with causes" {
+  expect folds_of(java_trace, java, "com.acme.") == [
+    "40 frames",
+    "\t... 3 library frames",
+    "\t... 8 library frames",
+    "\t... 21 frames repeating the 10 above",
+  ]
+
+  expect error_types(java_trace, java) == [
+    "java.lang.reflect.InvocationTargetException",
+    "java.lang.IllegalStateException",
+    "java.lang.NumberFormatException",
+  ]
+}
+
+test "Python traces with a cause, a group and an overflow" {
+  expect folds_of(python_trace, python, "/srv/shop/")
+    == ["11 frames", "  ... 4 frames repeating the 2 below"]
+
+  expect folds_of(python_group_trace, python, "/srv/shop/")
+    == ["16 frames", "  |   ... 3 library frames", "    |   ... 4 frames repeating the 2 below"]
+
+  expect folds_of(python_overflow_trace, python, "/srv/shop/")
+    == ["4 frames", "  ... 2 frames repeating the 1 below"]
+
+  expect error_types(python_trace, python) == ["json.decoder.JSONDecodeError", "RuntimeError"]
+}
+
+test "a Node trace with a cause" {
+  expect folds_of(node_trace, node, "/srv/shop/") == ["17 frames", "      ... 7 library frames"]
+  expect error_types(node_trace, node) == ["Error", "SyntaxError"]
+}
+
+test "a Go panic" {
+  expect folds_of(go_trace, go, "main.")
+    == ["12 frames", "... 4 frames repeating the 1 above", "... 3 library frames"]
+}
+
+test "what a runtime puts around a name doesn't hide it from a prefix" {
+  expect place_of("at {each("app//", "shop@1.0/", "app/shop/")}a.B.c(B.java:3)", java)
+    == "a.B.c|B.java|3"
+
+  expect place_of("at a.B.c(B.java:3) {each("~[classes/:na]", "[shop-1.jar:1]")}", java)
+    == "a.B.c|B.java|3"
+
+  expect place_of("at a.B$$Lambda$14/0x0000000800c01.run(Unknown Source)", java) == "a.B||"
+  expect place_of("at a.B.adds two items(B.kt:3)", java) == "a.B.adds two items|B.kt|3"
+  expect place_of("at async Cart.add (file:///srv/a.mjs:3:9)", node) == "Cart.add|/srv/a.mjs|3"
+  expect place_of("at async file:///srv/a.mjs:3:9", node) == "|/srv/a.mjs|3"
+  expect place_of("at eval (eval at f (/a.js:2:45), <anonymous>:1:6)", node) == "eval|/a.js|1"
+  expect place_of("main.(*T).f(\{0x1, 0x2})\n\tC:/a.go:5 +0x65", go) == "main.(*T).f|C:/a.go|5"
+}
+
+test "messages that resemble frames aren't taken for them" {
+  jackson = ` at [Source: (String)"x"; line: 1, column: 2] (through reference chain: A["b"])`
+  expect place_of(jackson, java) is none
+  expect place_of("at least 3 items (got 2)", each(java, node)) is none
+  expect place_of("panic: main.Code(5)\n\ngoroutine 1 [running]:", go) is none
+}
