@@ -29,17 +29,60 @@ pub fn Rules.is_own(self, entry: Entry) -> Bool {
     and @own.any(prefix => site.function.starts_with(prefix) or site.file.starts_with(prefix))
 }
 
+// A message, or the frame where an error arose.
+pub spec fn is_essential(entries: [Entry], at: Int) -> Bool {
+  at == 0 or entries[at].site is none or entries[at - 1].site is none
+}
+
+// Says whether a frame with this site is shown.
+pub spec fn is_in_view(site: Site?, entries: [Entry], fates: [Fate]) -> Bool {
+  any at in 0..min(entries.size, fates.size) { fates[at] is none and entries[at].site == site }
+}
+
+spec fn is_in_view_from(start: Int, site: Site?, entries: [Entry], fates: [Fate]) -> Bool {
+  any at in max(start, 0)..min(entries.size, fates.size) {
+    fates[at] is none and entries[at].site == site
+  }
+}
+
 // Returns a fate for each entry.
 pub fn decide(entries: [Entry], rules: Rules) -> List<Fate> {
+  claim result.size == entries.size
+  claim every at in 0..entries.size {
+    if is_essential(entries, at) { result[at] is none }
+  }
+
+  claim every entry in entries {
+    if rules.is_own(entry) { is_in_view(entry.site, entries, result) }
+  }
+
   var fates = List<Fate>.filled(entries.size, none), end = entries.size, cause = entries[..0]
   while end > 0 {
+    invariant 0 <= end <= entries.size and fates.size == entries.size
+    invariant every at in 0..entries.size {
+      if at < end or is_essential(entries, at) { fates[at] is none }
+    }
+
+    invariant every at in end..entries.size {
+      if rules.is_own(entries[at]) { is_in_view_from(end, entries[at].site, entries, fates) }
+    }
+
+    invariant every entry in cause {
+      if rules.is_own(entry) { is_in_view_from(end, entry.site, entries, fates) }
+    }
+
     if entries[end - 1].site is none {
       end -= 1
       continue
     }
 
     var start = end - 1
-    while start > 0 and entries[start - 1].site is not none { start -= 1 }
+    while start > 0 and entries[start - 1].site is not none {
+      invariant every at in start..end { entries[at].site is not none }
+
+      start -= 1
+    }
+
     stack = entries[start..end]
     tail_start = end - shared_tail_size(stack, cause)
     hide_in_stack(entries[start..tail_start], rules, edit fates[start..tail_start])
@@ -54,6 +97,11 @@ pub fn decide(entries: [Entry], rules: Rules) -> List<Fate> {
 // How many of the stack's outermost frames to hide as shared with its cause. They never include the
 // frame where its error arose.
 fn shared_tail_size(stack: [Entry], cause: [Entry]) -> Size {
+  claim result == 0 or (result < stack.size and result <= cause.size)
+  claim every at in stack.size - result..stack.size {
+    stack[at].site == cause[at - stack.size + cause.size].site
+  }
+
   var size = 0
   while size < min(stack.size - 1, cause.size)
       and stack[stack.size - 1 - size].site == cause[cause.size - 1 - size].site {
@@ -64,6 +112,13 @@ fn shared_tail_size(stack: [Entry], cause: [Entry]) -> Size {
 }
 
 fn hide_in_stack(stack: [Entry], rules: Rules, edit fates: [Fate]) {
+  proved require stack.size == fates.size and stack.size > 0
+  proved require every fate in fates { fate is none }
+  claim fates[0] is none
+  claim every entry in stack {
+    if rules.is_own(entry) { is_in_view(entry.site, stack, fates) }
+  }
+
   firsts = first_positions(stack)
 
   // These frames aren't folded as library code. The first one is where the error arose.
@@ -72,8 +127,22 @@ fn hide_in_stack(stack: [Entry], rules: Rules, edit fates: [Fate]) {
 
   var start = 1
   while start < stack.size {
+    invariant start >= 1 and stays.size == stack.size and stays[0]
+    invariant every at in 0..stack.size {
+      if rules.is_own(stack[at]) { stays[at] }
+    }
+
+    invariant every at in 0..stack.size {
+      if firsts[at] == at { fates[at] is none }
+    }
+
     var end = start
-    while end < stack.size and firsts[end] < end { end += 1 }
+    while end < stack.size and firsts[end] < end {
+      invariant every at in start..end { firsts[at] < at }
+
+      end += 1
+    }
+
     if stack[start..end].any(entry => rules.is_own(entry)) {
       hide_repeats(firsts, start, end, edit fates)
     } else if is_deep(firsts[start..end], deep_library_visits) {
@@ -87,17 +156,43 @@ fn hide_in_stack(stack: [Entry], rules: Rules, edit fates: [Fate]) {
   }
 
   hide_library_runs(stays, rules.min_library_run, edit fates)
+
+  // The first frame with each of the user's sites is the one that's shown.
+  prove every at in 0..stack.size {
+    if rules.is_own(stack[at]) {
+      fates[firsts[at]] is none and stack[firsts[at]].site == stack[at].site
+    }
+  }
 }
 
 // For each frame, the position of the first one with the same site. That also serves as its id.
 fn first_positions(stack: [Entry]) -> List<Size> {
+  claim result.size == stack.size
+  claim every at, first in result {
+    first <= at and result[first] == first and stack[first].site == stack[at].site
+  }
+
   var first_at = Map<Site?, Size>(), firsts = List<Size>()
-  for at, entry in stack { firsts.push(first_at.get_or_insert(entry.site, at)) }
+  for at, entry in stack {
+    invariant firsts.size == at
+    invariant every site, first in first_at {
+      first < at and firsts[first] == first and stack[first].site == site
+    }
+
+    invariant every done, first in firsts {
+      first <= done and firsts[first] == first and stack[first].site == stack[done].site
+    }
+
+    firsts.push(first_at.get_or_insert(entry.site, at))
+  }
+
   firsts
 }
 
 // Hides what's worth hiding in `start..limit`, where every frame has come up before.
 fn hide_repeats(ids: [Size], start: Size, limit: Size, edit fates: [Fate]) {
+  claim every at in 0..fates.size { start <= at < limit or fates[at] == (old fates)[at] }
+
   // What's left before a cycle is its first round, which may hold a shorter cycle. Each pass at
   // least halves the frames that are left.
   var end = limit
@@ -135,6 +230,11 @@ fn shortest_period(ids: [Size]) -> Size {
 }
 
 fn hide_library_runs(stays: [Bool], min_run: RunLength, edit fates: [Fate]) {
+  proved require stays.size == fates.size
+  claim every at in 0..fates.size {
+    if stays[at] { fates[at] == (old fates)[at] }
+  }
+
   var start = 0
   while start < fates.size {
     var end = start

@@ -108,7 +108,8 @@ pub fn Pattern.read(self, line: Str, earlier: Fields = Fields {}) -> Fields? {
 type Search { line: Str, fields: Fields, failed_from: List<Int> }
 
 // Says whether the steps from `index` on match the line from `at` on. Fields are filled only on the
-// way back from a match. The recursion is no deeper than the pattern is long.
+// way back from a match.
+// allow(may-not-terminate): each call is for a later step, so the pattern's length is the limit.
 fn Search.matches(edit self, steps: [Step], index: Size, at: Size) -> Bool {
   step = steps.get(index) else return at == @line.size
   match step {
