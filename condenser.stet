@@ -40,6 +40,24 @@ pub fn condense(
   own: [Str],
   min_library_run: RunLength = 3,
 ) -> Condensed {
+  spec original = layout.entries_of(format, trace)
+  claim result.frame_count == original.count(entry => entry.site is not none)
+  claim result.pieces.sum(piece => piece.frame_count()) == result.frame_count
+  claim pieces.spread(result.pieces).size == original.size
+
+  claim every at in 0..original.size {
+    if original[at].site is none or is_origin(original, at, format.order) {
+      is_shown(result, original, at)
+    }
+  }
+
+  claim every entry in original {
+    if entry.site is some(site)
+        and own.any(prefix => site.function.starts_with(prefix) or site.file.starts_with(prefix)) {
+      any at in 0..original.size { original[at].site == site and is_shown(result, original, at) }
+    }
+  }
+
   entries = layout.entries_of(format, trace)
   outward = turned(entries, format.order)
   rules = folding.Rules { own, min_library_run }
@@ -51,6 +69,18 @@ pub fn condense(
     frame_count: entries.count(entry => entry.site is not none),
     signature: signature.of(outward, format),
   }
+}
+
+// An error arose in the frame that has no other frame next to it on the inner side.
+spec fn is_origin(entries: [layout.Entry], at: Int, order: Order) -> Bool {
+  inner = if order == :innermost_first { at - 1 } else { at + 1 }
+  entries.get(inner)?.site is none
+}
+
+// The entry is there word for word, and in its place.
+spec fn is_shown(condensed: Condensed, entries: [layout.Entry], at: Int) -> Bool {
+  spread = pieces.spread(condensed.pieces)
+  0 <= at < min(spread.size, entries.size) and pieces.shows(spread[at], entries[at])
 }
 
 // Turns a list from the order of the page to innermost first, or back.

@@ -19,13 +19,47 @@ pub fn Piece.frame_count(self) -> Size {
   }
 }
 
+// For each entry of the original, in order, the piece that stands for it.
+pub spec fn spread(pieces: [Piece]) -> [Piece] {
+  last = pieces.last() else return []
+  copies = if last.kind is :fold(fold) { fold.count } else { 1 }
+  spread(pieces[..pieces.size - 1]) + range_list(0, copies).map(_ => last)
+}
+
+pub spec fn shows(piece: Piece, entry: Entry) -> Bool {
+  piece.text == entry.text and piece.kind == if entry.site is none { :message } else { :frame }
+}
+
 // Neighbors that are hidden for the same reason make one fold.
 pub fn gather(entries: [Entry], fates: [Fate], order: Order) -> List<Piece> {
+  proved require fates.size == entries.size
+  proved require every at in 0..entries.size {
+    if entries[at].site is none { fates[at] is none }
+  }
+
+  claim result.sum(piece => piece.frame_count()) == entries.count(entry => entry.site is not none)
+  claim spread(result).size == entries.size
+  claim every at in 0..entries.size {
+    if fates[at] is none { shows(spread(result)[at], entries[at]) }
+  }
+
   var pieces = List<Piece>(), start = 0
   while start < entries.size {
+    invariant 0 <= start <= entries.size and spread(pieces).size == start
+    invariant pieces.sum(piece => piece.frame_count())
+      == entries[..start].count(entry => entry.site is not none)
+    invariant every at in 0..start {
+      if fates[at] is none { shows(spread(pieces)[at], entries[at]) }
+    }
+
     var end = start + 1
     if fates[start] is some(reason) {
-      while end < entries.size and fates[end] == reason { end += 1 }
+      while end < entries.size and fates[end] == reason {
+        invariant every at in start..end { fates[at] == reason }
+
+        end += 1
+      }
+
       fold = Fold { reason, count: end - start }
       text = fold_line(fold, order, entries[start].text, entries[end - 1].text)
       pieces.push(Piece { text, kind: :fold(fold) })
