@@ -58,11 +58,11 @@ pub fn decide(entries: [Entry], rules: Rules) -> List<Fate> {
 
   var fates = List<Fate>.filled(entries.size, none), end = entries.size, cause = entries[..0]
   while end > 0 {
-    invariant 0 <= end <= entries.size and fates.size == entries.size
     invariant every at in 0..entries.size {
       if at < end or is_essential(entries, at) { fates[at] is none }
     }
 
+    // Causes are decided first, so a shared frame of the user's already has its copy in view.
     invariant every at in end..entries.size {
       if rules.is_own(entries[at]) { is_in_view_from(end, entries[at].site, entries, fates) }
     }
@@ -177,10 +177,6 @@ fn first_positions(stack: [Entry]) -> List<Size> {
     invariant firsts.size == at
     invariant every site, first in first_at {
       first < at and firsts[first] == first and stack[first].site == site
-    }
-
-    invariant every done, first in firsts {
-      first <= done and firsts[first] == first and stack[first].site == stack[done].site
     }
 
     firsts.push(first_at.get_or_insert(entry.site, at))

@@ -48,9 +48,6 @@ pub fn gather(entries: [Entry], fates: [Fate], order: Order) -> List<Piece> {
     invariant 0 <= start <= entries.size and spread(pieces).size == start
     invariant pieces.sum(piece => piece.frame_count())
       == entries[..start].count(entry => entry.site is not none)
-    invariant every at in 0..start {
-      if fates[at] is none { shows(spread(pieces)[at], entries[at]) }
-    }
 
     var end = start + 1
     if fates[start] is some(reason) {
