@@ -86,3 +86,9 @@ test "messages that resemble frames aren't taken for them" {
   expect place_of("at least 3 items (got 2)", each(java, node)) is none
   expect place_of("panic: main.Code(5)\n\ngoroutine 1 [running]:", go) is none
 }
+
+test "the time on a log's line isn't an error's type" {
+  crash = "java.io.IOException: gone\n\tat a.B.c(B.java:3)\n"
+  expect condenser.condense("12:00:05 ERROR no stock\n{crash}", java, []).signature
+    == condenser.condense(crash, java, []).signature
+}

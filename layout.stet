@@ -81,18 +81,30 @@ fn Format.read_entry(self, lines: [Str]) -> (Site?, Size) {
   from lines
   claim result.1 >= 1
 
-  for frame in @frames {
-    site = frame.read(lines) else continue
-    var line_count = frame.lines.size
-    if @has_source_lines {
-      depth = margin_of(lines[0]).size
-      while lines.get(line_count) is some(line) and margin_of(line).size > depth { line_count += 1 }
+  (site, frame_lines) = @read_frame(lines) else return (none, 1)
+  var line_count = frame_lines
+  if @has_source_lines {
+    // A trace that was trimmed has its first frame further left than the others.
+    depth = margin_of(lines[0]).size
+    while lines.get(line_count) is some(line)
+        and margin_of(line).size > depth
+        and @read_frame(lines[line_count..]) is none {
+      line_count += 1
     }
-
-    return (site, line_count)
   }
 
-  (none, 1)
+  (site, line_count)
+}
+
+fn Format.read_frame(self, lines: [Str]) -> (Site, Size)? {
+  from lines
+  claim if result is some(found) { found.1 >= 1 }
+
+  for frame in @frames {
+    if frame.read(lines) is some(site) { return (site, frame.lines.size) }
+  }
+
+  none
 }
 
 fn FramePattern.read(self, lines: [Str]) -> Site? {

@@ -24,11 +24,16 @@ test "a frame of several lines needs all of them" {
 }
 
 test "source lines belong to their frame only if the format has them" {
-  trace = " in f\n  in = 1\n  ^\n in g\n oops\n"
+  trace = " in f\n  x = 1\n  ^\n in g\n oops\n"
   expect outline(Format(["in <function>"], has_source_lines: true), trace)
-    == ["f= in f\n  in = 1\n  ^\n", "g= in g\n", " oops\n"]
+    == ["f= in f\n  x = 1\n  ^\n", "g= in g\n", " oops\n"]
 
   expect outline(Format(["in <function>"]), " in f\n  ^\n") == ["f= in f\n", "  ^\n"]
+}
+
+test "a frame is never taken for another's source line" {
+  expect outline(Format(["in <function>"], has_source_lines: true), "in f\n   f()\n in g\n")
+    == ["f=in f\n   f()\n", "g= in g\n"]
 }
 
 test "a frame pattern has to name a function or a file" {

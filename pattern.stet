@@ -133,6 +133,7 @@ fn Search.matches(edit self, steps: [Step], index: Size, at: Size) -> Bool {
 }
 
 const digits = ascii_set_where(c => c.is_digit())
+const name_starts = ascii_set_where(c => c.is_letter() or c is '_' | '$')
 const name_characters = ascii_set_where(c => c.is_letter() or c.is_digit() or c is '_' | '.' | '$')
 const parentheses = ascii_set("()")
 
@@ -143,7 +144,10 @@ fn Search.possible_ends(self, hole: Hole, index: Size, at: Size) -> (Int, Int) {
     :function | :file => (at + 1, @failed_from[index] - 1)
     :text => (at, @failed_from[index] - 1)
     :line | :column | :number => @whole_run(at, digits)
-    :error => @whole_run(at, name_characters)
+    // A name can't begin with a digit, or the hour in a log's "12:00:05" would pass for one.
+    :error if @line.get(at) is some(first) and name_starts.has(first) =>
+      @whole_run(at, name_characters)
+    :error => (at + 1, at)
     :arguments => {
       end = if @line.bytes[at..].find_in(parentheses) is some(size) {
         at + size

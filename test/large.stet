@@ -1,0 +1,35 @@
+// Condenses very large traces of several shapes. Work that grew with the square of a trace's size
+// wouldn't finish.
+
+import condenser { condense }
+import random
+
+const frames = 300_000
+
+fn frame(package: Str, number: Int) -> Text { "\tat {package}.A.m{number}(A.java:{number})\n" }
+
+fn check(name: Str, trace: Str, frame_count: Int, line_count: Int) {
+  condensed = condense(trace, condenser.java, ["my."])
+  lines = condensed.text.lines().size
+  if condensed.frame_count != frame_count or lines != line_count {
+    panic("{name}: {condensed.frame_count} frames in {lines} lines")
+  }
+}
+
+fn main() {
+  check("a cycle", List.filled_by(frames, at => frame("my", at % 7)).join(""), frames, 8)
+  check("library code", List.filled_by(frames, at => frame("lib", at)).join(""), frames, 2)
+
+  var rng = random.new(1)
+  tree = List.filled_by(frames, at => frame("my", if at < 5 { at } else { rng.below(5) }))
+  check("recursion in no order", tree.join(""), frames, 6)
+
+  // Each error is shown as its message, its first frame and a fold, but the root has two more
+  // lines.
+  errors = frames / 4
+  tail = frame("my", 1) + frame("my", 2) + frame("my", 3)
+  chain = List.filled_by(errors, at => "Caused by: E\n{frame("lib", at)}{tail}")
+  check("a chain", chain.join(""), frames, 3 * errors + 2)
+
+  check("a long line that nearly matches", "at " + "a/(b:1".repeat(frames), 0, 1)
+}
