@@ -15,3 +15,27 @@
 3. A frame of my own code is hidden only when it repeats one that is shown.
 4. What is shown is what I passed in, in the same order, and each fold says truly what it hides.
 5. The signature stays the same when only line numbers change.
+
+## Other rules
+- Two frames repeat each other if their function, file, line and column are the same. Arguments and
+  addresses may differ.
+- Any line that isn't a frame, even a blank one, ends a run of frames. Each run keeps its innermost
+  frame, and no fold crosses such a line.
+- A run's cause is the next run: the one below if the innermost frame comes first, and otherwise the
+  one above. Words such as "Caused by" aren't needed, so threads in a dump share tails too.
+- A shared tail is folded first, then recursion, and then library frames. The first two need at
+  least two frames.
+- Recursion is looked for in each stretch of frames that all came up before in their run. One with a
+  frame of the user's is folded as a cycle if it keeps to one to its end, for at least a full round.
+  Otherwise it's folded if its distinct frames come up twice more, on average.
+- Repeats of library frames alone count as recursion if they come up four more times, on average.
+  The frames that recursed are then shown once. Shallower ones are ordinary library frames.
+- An empty list of prefixes makes every frame a library's, and an empty prefix makes every frame the
+  user's.
+- A fold's line has the margin of the first frame that it hides, and the line end of the last.
+- A line that matches a frame pattern is a frame, even where a source line could be.
+- The signature takes an error's type from the first line of its message that matches `errors`.
+- The signature counts each function and file once for each error, library frames included. So names
+  that a runtime makes up, such as `$Proxy42`, change it, and so does a stack overflow that strikes
+  at another point of its cycle.
+- A signature stays the same from one release to the next, since users store them.
