@@ -92,3 +92,52 @@ test "the time on a log's line isn't an error's type" {
   expect condenser.condense("12:00:05 ERROR no stock\n{crash}", java, []).signature
     == condenser.condense(crash, java, []).signature
 }
+
+fn signature_of(trace: [u8], format: Format) -> Text? {
+  condenser.condense(trace.utf8_lossy(), format, []).signature
+}
+
+// Users store these. They were worked out by another program, with its own parsing and SHA-256.
+test "the signatures of real traces don't change from one release to the next" {
+  expect signature_of(java_trace, java) == "d0af80a1b3b7ba230b8a72f39bac3903"
+  expect signature_of(python_trace, python) == "d91a697ade190a097220b493bb6f3deb"
+  expect signature_of(python_group_trace, python) == "75a1d1c4c102a062a74791cf943c1325"
+  expect signature_of(python_overflow_trace, python) == "6a71742a5d9ba358ea1cbee0e28cfbbb"
+  expect signature_of(node_trace, node) == "edd36ec12c129ad6086005cc667a3999"
+  expect signature_of(go_trace, go) == "564f8102f5b20ef478bb03136120d082"
+}
+
+// Replaces each number that follows a colon, "line " or "+0x", in frames and messages alike. The
+// new ones are taken in turn from `first` and `others`.
+fn renumbered(trace: [u8], first: u32, others: [u32]) -> List<u8> {
+  numbers = [first] + others
+  var output = List<u8>(), at = 0, replaced = 0
+  while at < trace.size {
+    end = trace.skip(at, ascii_set("0123456789"))
+    if end > at and [":", "line ", "+0x"].any(lead => trace[..at].ends_with(lead)) {
+      output.extend("{numbers[replaced % numbers.size]}")
+      replaced += 1
+      at = end
+    } else {
+      output.push(trace[at])
+      at += 1
+    }
+  }
+
+  output
+}
+
+test "renumbering a real trace leaves its signature alone" (first: u32, others: List<u32>) {
+  for (trace, format) in [
+    (java_trace, java),
+    (python_trace, python),
+    (python_group_trace, python),
+    (python_overflow_trace, python),
+    (node_trace, node),
+    (go_trace, go),
+  ] {
+    moved = renumbered(trace, first, others)
+    expect moved != trace
+    expect signature_of(moved, format) == signature_of(trace, format)
+  }
+}
