@@ -1,13 +1,9 @@
 // Checks the rules in NOTES.md from outside, by reading the short text against the original. None
-// of the package's own parsing or bookkeeping is used to do that.
+// of the package's own parsing or bookkeeping is used to do that. What's folded also has to be just
+// what the model folds.
 
-import condenser { Format, Order, condense }
-
-// With so few frames, they often repeat.
-type Line = message | own_a | own_a_elsewhere | own_b | library_a | library_b
-
-type Few = Int where 1 <= it <= 6
-data Stretch { lines: List<Line>, rounds: Few } where lines.size <= 6
+import condenser { Condensed, Format, Order, Reason, condense }
+import ./model { Few, Line, Stretch, is_own, lines_of }
 
 const downward = Format(["at <function>:<line>"])
 const upward = Format(["at <function>:<line>"], order: :innermost_last)
@@ -23,17 +19,6 @@ table text_of(line: Line) -> Str {
   :own_b           => "at my.b:1"
   :library_a       => "at a:1"
   :library_b       => "at b:1"
-}
-
-fn is_own(line: Line) -> Bool { line is :own_a | :own_a_elsewhere | :own_b }
-
-fn lines_of(stretches: [Stretch]) -> List<Line> {
-  var lines = List<Line>()
-  for stretch in stretches {
-    for _ in 0..stretch.rounds { lines.extend(stretch.lines) }
-  }
-
-  lines
 }
 
 // The lines are given innermost first, and are turned for the page and back if the order says so.
@@ -64,6 +49,22 @@ fn check_rules(lines: [Line], order: Order, min_library_run: Few) {
   expect at == lines.size
   expect condensed.frame_count == lines.count(line => line != :message)
   expect lines.all(line => shown.has(line) or not is_own(line))
+  expect fates_in(condensed, order) == model.fates_of(lines, min_library_run)
+}
+
+// Why each line is hidden, innermost first.
+fn fates_in(condensed: Condensed, order: Order) -> List<Reason?> {
+  var fates = List<Reason?>()
+  for piece in condensed.pieces {
+    if piece.kind is :fold(fold) {
+      fates.grow_by(fold.count, fold.reason)
+    } else {
+      fates.push(none)
+    }
+  }
+
+  if order == :innermost_last { fates.reverse() }
+  fates
 }
 
 fn check_label(label: Str, lines: [Line], start: Int, end: Int, order: Order) {
@@ -124,6 +125,25 @@ test "chains with a common tail keep the rules" (
   var lines = List<Line>()
   for head in heads { lines += [Line.message] + lines_of([head, tail]) }
   check_rules(lines, order, 3)
+}
+
+test "long runs of frames keep the rules" (stretches: List<Stretch>, order: Order, run: Few) {
+  check_rules(lines_of(stretches).filter(line => line != :message), order, run)
+}
+
+test "a deep recursion comes out short, whatever is around it" (
+  inner: Stretch,
+  round: Stretch,
+  outer: Stretch,
+  order: Order,
+) {
+  cycle = round.lines.filter(line => line != :message)
+  lines = inner.lines + List.filled(200, cycle).flat_map(copied => copied) + outer.lines
+  var page = lines.map(line => text_of(line))
+  if order == :innermost_last { page.reverse() }
+  pieces = condense(page.join("\n"), format_for(order), ["my."]).pieces
+  expect pieces.count(piece => piece.kind is not :fold(_))
+    <= inner.lines.size + cycle.size + outer.lines.size
 }
 
 test "new line numbers leave the signature alone" (
