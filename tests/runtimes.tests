@@ -1,0 +1,203 @@
+// Prints generated traces as Java, Python, Node and Go would, and expects the exact short text and
+// signature. Those are worked out from what was printed, so they don't depend on any parsing.
+
+import codec
+import condenser { Format, Reason, condense }
+import sha256
+import ./model { Few, Line, Stretch, lines_of }
+
+type Runtime = java | python | node | go
+
+table format_of(runtime: Runtime) -> Format {
+  :java   => condenser.java
+  :python => condenser.python
+  :node   => condenser.node
+  :go     => condenser.go
+}
+
+// Java's and Go's frames are the user's by their function, and the others' by their file.
+const own: [Str] = ["com.acme.", "/srv/shop/", "main."]
+
+table package_of(runtime: Runtime, is_own: Bool) -> Str {
+  :java            | true  => "com.acme.Shop."
+  :java            | false => "org.lib.Größe$1."
+  :go              | true  => "main.(*Order)."
+  :go              | false => "lib.org/x/v2.Map[...]."
+  :python or :node | _     => ""
+}
+
+table file_of(runtime: Runtime, is_own: Bool) -> Str {
+  :java   | true  => "Shop.java"
+  :java   | false => "Größe.kt"
+  :python | true  => "/srv/shop/my shop.py"
+  :python | false => "<frozen importlib._bootstrap>"
+  :node   | true  => "/srv/shop/app (old)/shop.js"
+  :node   | false => "node:internal/modules/cjs/loader"
+  :go     | true  => "C:/my shop/shop.go"
+  :go     | false => "/go/pkg/mod/lib.org/x/v2@v2.1.0/map.go"
+}
+
+data Call { function: Text, file: Str }
+
+fn call_of(runtime: Runtime, line: Line) -> Call {
+  name = if line is :own_b | :library_b { "b" } else { "a" }
+  is_own = model.is_own(line)
+  Call { function: "{package_of(runtime, is_own)}{name}", file: file_of(runtime, is_own) }
+}
+
+// Returns the lines of a frame, in one of the ways that the runtime prints the same call.
+fn frame_lines(runtime: Runtime, call: Call, number: Int, way: Int) -> List<Text> {
+  Call { function, file } = call
+  match runtime {
+    :java => {
+      loader = ["", "app//", "shop@1.0/", "app/shop/"][way % 4]
+      jar = ["", " ~[classes/:na]", " [shop-1.jar:1]"][way % 3]
+      ["\tat {loader}{function}({file}:{number}){jar}"]
+    }
+    :python => {
+      source: List<Text> = ["    total: int = f({way})", "           ~~^^^", "      | more"]
+      ["  File \"{file}\", line {number}, in {function}"] + source[..way % 4]
+    }
+    :node => {
+      lead = ["", "async ", "new "][way % 3]
+      scheme = ["", "file://"][way % 2]
+      end = ["", "", "", " \{", ","][way % 5]
+      ["    at {lead}{function} ({scheme}{file}:{number}:{number + 1}){end}"]
+    }
+    :go => {
+      call_line = [
+        "{function}(...)",
+        "{function}(\{0x{way}, 0x2?}, 0x0)",
+        "{function}()",
+        "created by {function} in goroutine {way}",
+      ][way % 4]
+
+      offset = ["", " +0x{way}", " +0x1c fp=0xc0 sp=0xb8 pc=0x4f"][way % 3]
+      [call_line, "\t{file}:{number}{offset}"]
+    }
+  }
+}
+
+// Each message holds a line number too. Go's errors have no type.
+fn message_lines(runtime: Runtime, error: Str, number: Int, way: Int) -> List<Text> {
+  match runtime {
+    :java => [
+      ["\t... {way} more", "", "12:00:05 ERROR at Shop.java:{number}"][way % 3],
+      ["", "Caused by: ", "\tSuppressed: ", `Exception in thread "main" `][way % 4]
+        + "{error}: line {number}",
+      "detail: at least {way} (got 2)",
+    ]
+    :python => ["{error}: line {number}", "detail: {way}", "", "Traceback (most recent call last):"]
+    :node => [
+      "/srv/shop/shop.js:{number}",
+      ["{error}: line {number}", "  [cause]: {error} [ERR_{way}]: no", "{error}"][way % 3],
+      "detail: at {way}",
+    ]
+    :go => ["panic: main.Code({number})", "", "goroutine {way} [running]:"]
+  }
+}
+
+type Margin = plain | spaces | tab | bars
+
+// What a log does to each line of a trace.
+data Page { margin: Margin, has_returns: Bool, has_last_line_end: Bool }
+
+fn Page.text(self, lines: [Text]) -> Text {
+  margin = ["", "   ", "\t", "  | "][Int(@margin)]
+  line_end = if @has_returns { "\r\n" } else { "\n" }
+  lines.map(line => "{margin}{line}").join(line_end)
+    + if @has_last_line_end and not lines.is_empty() { line_end } else { "" }
+}
+
+// `ways` chooses how each line is printed, by its position.
+data Crash { stretches: List<Stretch>, ways: List<u8>, page: Page }
+
+// Returns the printed lines of each frame and message, innermost first.
+fn Crash.printed(self, runtime: Runtime, number_of: fn(Int, Line) -> Int) -> List<List<Text>> {
+  lines = lines_of(@stretches)
+  List.filled_by(lines.size, at => {
+    way = at + (@ways.get(at) else 0)
+    number = number_of(at, lines[at])
+    if lines[at] == :message {
+      message_lines(runtime, error_at(at), number, way)
+    } else {
+      frame_lines(runtime, call_of(runtime, lines[at]), number, way)
+    }
+  })
+}
+
+fn error_at(at: Int) -> Text { "shop.Error{at}" }
+
+fn Crash.text(self, runtime: Runtime, printed: [List<Text>]) -> Text {
+  in_order = if runtime == :python { printed.reversed() } else { copy printed }
+  @page.text(in_order.flat_map(lines => lines))
+}
+
+fn fold_line(runtime: Runtime, reason: Reason, count: Int) -> Text {
+  margin = ["\t", "  ", "    ", ""][Int(runtime)]
+  (inward, outward) = if runtime == :python { ("below", "above") } else { ("above", "below") }
+  words = match reason {
+    :library => if count == 1 { "library frame" } else { "library frames" }
+    :cycle(period) => "frames repeating the {period} {inward}"
+    :recursion => "frames repeating ones {inward}"
+    :shared => "frames shared with the trace {outward}"
+  }
+
+  "{margin}... {count} {words}"
+}
+
+test "a trace from each runtime is folded as the model says" (crash: Crash, run: Few) {
+  lines = lines_of(crash.stretches)
+  fates = model.fates_of(lines, run)
+  for runtime in Runtime.all {
+    printed = crash.printed(runtime, (_, line) => if line == :own_a_elsewhere { 120 } else { 12 })
+    var short = List<List<Text>>(), at = 0
+    for same in fates.chunks_by(fate => fate) {
+      if same[0] is some(reason) {
+        short.push([fold_line(runtime, reason, same.size)])
+      } else {
+        short.extend(printed[at..at + same.size])
+      }
+
+      at += same.size
+    }
+
+    condensed = condense(crash.text(runtime, printed), format_of(runtime), own, run)
+    expect condensed.text == crash.text(runtime, short)
+    expect condensed.frame_count == lines.count(line => line != :message)
+  }
+}
+
+fn expected_signature(runtime: Runtime, lines: [Line]) -> Text? {
+  if lines.all(line => line == :message) { return none }
+
+  var hashed = "", seen = List<Text>()
+  for at, line in lines {
+    if line != :message {
+      call = call_of(runtime, line)
+      frame = "frame\n{call.function}\n{call.file}\n"
+      if not seen.has(frame) { hashed += frame }
+      seen.push(frame)
+      continue
+    }
+
+    above = if runtime == :python { at + 1 } else { at - 1 }
+    if runtime != :go and lines.get(above) != Line.message {
+      hashed += "error\n{error_at(at)}\n"
+      seen.clear()
+    }
+  }
+
+  codec.hex(sha256.sha256(hashed)[..16])
+}
+
+test "a trace from each runtime has one signature, whatever its line numbers" (
+  crash: Crash,
+  numbers: List<u32>,
+) {
+  for runtime in Runtime.all {
+    printed = crash.printed(runtime, (at, _) => numbers.get(at) else (7 * at))
+    expect condense(crash.text(runtime, printed), format_of(runtime), own).signature
+      == expected_signature(runtime, lines_of(crash.stretches))
+  }
+}
