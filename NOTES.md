@@ -8,6 +8,9 @@
   frames" is the number that the trace lists.
 - **What else does the signature ignore?** The spec names only line numbers. It also ignores the
   wording of messages, which holds ids and often line numbers, and how deep a recursion went.
+- **May a signature change to mend a misreading?** Taken as no. In a Node frame such as
+  `at adds (twice) (/srv/a.js:1:2)`, or a nested eval's, the end of the name is read as part of the
+  file. That reading is kept for the signature's sake, and the user's prefixes look past it.
 
 ## Rules that must always hold
 1. The frames shown and the folded counts add up to the number of frames that I passed in.

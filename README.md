@@ -50,7 +50,9 @@ or two, and about 300 MB.
 | `... 7 frames shared with the trace below` | `:shared` | Outermost frames that the error's cause also has. |
 
 ## Your own code
-A frame is yours if its function or its file starts with one of the prefixes in `own`.
+A frame is yours if its function or its file starts with one of the prefixes in `own`. So is
+one whose file has a prefix right after ` (`, since that's where Node's path ends up when a
+function's name has parentheses.
 
 | Format | A typical prefix | Leave out of the prefix |
 |-|-|-|

@@ -25,8 +25,17 @@ pub type RunLength = Int where it >= 1
 pub data Rules { own: [Str], min_library_run: RunLength }
 
 pub fn Rules.is_own(self, entry: Entry) -> Bool {
-  entry.site is some(site)
-    and @own.any(prefix => site.function.starts_with(prefix) or site.file.starts_with(prefix))
+  site = entry.site else return false
+  @own.any(prefix => site.function.starts_with(prefix) or site.file.starts_with(prefix))
+    or holds_own_path(site.file, @own)
+}
+
+// Node prints `name (path)`. If the name has a " (" too, as a nested eval's does, the rest of it is
+// read as the start of the file. Reading it otherwise would change signatures that users store.
+pub fn holds_own_path(file: Str, own: [Str]) -> Bool {
+  file.has('(') and file.split_text(" (")[1..].any(path => {
+    own.any(prefix => path.trim_prefix("file://").starts_with(prefix))
+  })
 }
 
 // A message, or the frame where an error arose.

@@ -141,3 +141,16 @@ test "renumbering a real trace leaves its signature alone" (first: u32, others: 
     expect signature_of(moved, format) == signature_of(trace, format)
   }
 }
+
+test "a Node frame is the user's even if its name has parentheses, or comes from a nested eval" {
+  frame = each(
+    "at adds (twice) (/srv/shop/a.js:10:26)",
+    "at adds (twice) (file:///srv/shop/app (old)/a.mjs:10:26)",
+    "at eval (eval at <anonymous> (eval at <anonymous> (/srv/shop/a.js:2:7)), <anonymous>:1:6)",
+  )
+
+  trace = "Error\nat f (/lib/a.js:1:1)\n{frame}\n"
+  expect condenser.condense(trace, node, ["/srv/shop/"], 1).text == trace
+  expect condenser.condense(trace, node, ["/srv/other/"], 1).text
+    == "Error\nat f (/lib/a.js:1:1)\n... 1 library frame\n"
+}
