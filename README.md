@@ -85,7 +85,8 @@ patterns narrow: a line of a message that matches one counts as a frame.
 | `\[`, `\]`, `\<`, `\\` | That character. Write such a pattern in backticks. |
 | A line break | The frame's next line, as in Go. |
 
-`Format` fails with a `BadPattern` that says what's wrong. It also takes:
+`Format` fails with a `BadPattern` that says what's wrong. A line of a pattern may have up to 256
+holes, optional parts and stretches of text. `Format` also takes:
 - `order: :innermost_last`, if the frame where an error arose is printed last, as in Python.
 - `has_source_lines: true`, if lines that are indented further than a frame belong to it.
 - `errors: ["<error>: <text>"]`, to put each error's type in the signature.
@@ -98,5 +99,6 @@ For every trace, format and list of prefixes, of the `pieces` that `condense` re
 
 The rest is only tested: telling frames from messages (with real traces from all four runtimes),
 what gets folded, each fold's reason and wording, joining the pieces into `text`, and the signature.
-Generated traces are checked by reading the short text back against the original. That `condense`
-never panics and always ends isn't proved.
+Generated traces are checked by reading the short text back against the original.
+
+`condense` and `Format` are also proved never to panic, and always to end.

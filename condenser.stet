@@ -3,6 +3,10 @@
 
 pub module
 
+// It runs inside crash handlers, on any text.
+must not panic
+must terminate
+
 import ./folding
 import ./formats
 import ./layout

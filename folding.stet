@@ -196,6 +196,7 @@ fn first_positions(stack: [Entry]) -> List<Size> {
 
 // Hides what's worth hiding in `start..limit`, where every frame has come up before.
 fn hide_repeats(ids: [Size], start: Size, limit: Size, edit fates: [Fate]) {
+  proved require start <= limit <= ids.size and ids.size == fates.size
   claim every at in 0..fates.size { start <= at < limit or fates[at] == (old fates)[at] }
 
   // What's left before a cycle is its first round, which may hold a shorter cycle. Each pass at
@@ -218,6 +219,8 @@ fn hide_repeats(ids: [Size], start: Size, limit: Size, edit fates: [Fate]) {
 }
 
 fn is_deep(ids: [Size], visits: Size) -> Bool {
+  proved require visits > 0
+
   ids.size >= min_repeats and ids.size / visits >= Set.of(ids).size
 }
 
@@ -226,6 +229,9 @@ fn is_deep(ids: [Size], visits: Size) -> Bool {
 fn shortest_period(ids: [Size]) -> Size {
   var borders = List<Size>.filled(ids.size, 0), border = 0
   for at in 1..ids.size {
+    invariant border < at and borders.size == ids.size
+    invariant every index, size in borders { size <= index }
+
     while border > 0 and ids[at] != ids[border] { border = borders[border - 1] }
     if ids[at] == ids[border] { border += 1 }
     borders[at] = border

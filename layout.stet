@@ -1,5 +1,7 @@
 // Splits a trace into frames and messages, by a description of how its lines look.
 
+part proofs/layout
+
 import ./pattern { BadPattern, Fields, Pattern }
 
 // Which end of an error's frames is the one where it arose. An error's cause is taken to be the
@@ -63,11 +65,16 @@ fn FramePattern.new(source: Str) -> FramePattern fails BadPattern {
 pub fn entries_of(format: Format, trace: Str) -> List<Entry> {
   from trace
 
-  lines = trace.split_inclusive('\n')
+  lines = lines_of(trace)
   var entries = List<Entry>(), next_line = 0, start = 0
   while next_line < lines.size {
+    invariant 0 <= next_line <= lines.size and start == size_of(lines[..next_line])
+    invariant 0 <= start <= trace.size and trace.is_boundary(start)
+
     (site, line_count) = format.read_entry(lines[next_line..])
-    end = start + lines[next_line..next_line + line_count].sum(line => line.size)
+    proof lines_end_at(trace, lines, next_line + line_count)
+    proof sizes_add_up(lines, next_line, next_line + line_count)
+    end = start + total_size(lines[next_line..next_line + line_count])
     entries.push(Entry { text: trace[start..end], site })
     next_line += line_count
     start = end
@@ -76,10 +83,38 @@ pub fn entries_of(format: Format, trace: Str) -> List<Entry> {
   entries
 }
 
+fn total_size(lines: [Str]) -> Size {
+  proved require size_of(lines) <= Size.largest()
+  claim result == size_of(lines)
+
+  lines.sum(line => line.size)
+}
+
+// This is `split_inclusive`, whose proof is too long a search for a user's build to repeat.
+fn lines_of(trace: Str) -> List<Str> {
+  from trace
+  claim are_lines_of(result, trace)
+
+  var lines = List<Str>(), start = 0
+  while start < trace.size {
+    invariant trace.is_boundary(start) and bytes_of(lines) == trace[..start]
+    invariant every at, line in lines {
+      line.ends_with("\n") or (start == trace.size and at == lines.size - 1)
+    }
+
+    end = if trace[start..].find('\n') is some(size) { start + size + 1 } else { trace.size }
+    lines.push(trace[start..end])
+    start = end
+  }
+
+  lines
+}
+
 // Returns the site of the frame that the lines begin with, if any, and the entry's number of lines.
 fn Format.read_entry(self, lines: [Str]) -> (Site?, Size) {
   from lines
-  claim result.1 >= 1
+  proved require lines.size > 0
+  claim 1 <= result.1 <= lines.size
 
   (site, frame_lines) = @read_frame(lines) else return (none, 1)
   var line_count = frame_lines
@@ -98,7 +133,7 @@ fn Format.read_entry(self, lines: [Str]) -> (Site?, Size) {
 
 fn Format.read_frame(self, lines: [Str]) -> (Site, Size)? {
   from lines
-  claim if result is some(found) { found.1 >= 1 }
+  claim if result is some(found) { 1 <= found.1 <= lines.size }
 
   for frame in @frames {
     if frame.read(lines) is some(site) { return (site, frame.lines.size) }
@@ -109,6 +144,7 @@ fn Format.read_frame(self, lines: [Str]) -> (Site, Size)? {
 
 fn FramePattern.read(self, lines: [Str]) -> Site? {
   from lines
+  claim result is none or @lines.size <= lines.size
 
   var fields = Fields {}
   for index, line_pattern in @lines {

@@ -14,7 +14,13 @@ pub data Fields {
 
 pub type Hole = function | file | line | column | error | text | number | arguments
 
+// Matching goes one call deeper for each step, so this is what keeps it within the stack.
+const max_steps = 256
+
 pub type Pattern { steps: List<Step> }
+  where steps.size <= max_steps and every index, step in steps {
+    if step is :optional(after) { index < after }
+  }
 
 // An optional part is followed by its own steps, and holds the position of the step after those.
 type Step = literal(Text) | hole(Hole) | optional(Size)
@@ -28,6 +34,7 @@ pub type Problem =
   | dangling_backslash
   | names_no_code
   | names_no_error
+  | too_long
 
 BadPattern is Shown {
   fn text(self) -> Text {
@@ -38,6 +45,7 @@ BadPattern is Shown {
       :dangling_backslash => "ends in a backslash"
       :names_no_code => "has neither <function> nor <file>"
       :names_no_error => "has no <error>"
+      :too_long => "has more than {max_steps} holes, optional parts and stretches of text"
     }
 
     "the pattern `{@pattern}` {reason}"
@@ -47,6 +55,12 @@ BadPattern is Shown {
 pub fn Pattern.new(source: Str) -> Pattern fails BadPattern {
   var steps = List<Step>(), open_brackets = List<Size>(), literal = "", rest = source
   while rest.next_char() is some(char) {
+    invariant every index, step in steps {
+      if step is :optional(after) { index < after }
+    }
+
+    invariant every start in open_brackets { start < steps.size }
+
     if char is '<' | '[' | ']' and not literal.is_empty() {
       steps.push(:literal(replace(edit literal, "")))
     }
@@ -62,7 +76,7 @@ pub fn Pattern.new(source: Str) -> Pattern fails BadPattern {
       }
       '[' => {
         open_brackets.push(steps.size)
-        steps.push(:optional(0))
+        steps.push(:optional(steps.size + 1))
       }
       ']' => {
         start = open_brackets.pop()
@@ -85,6 +99,7 @@ pub fn Pattern.new(source: Str) -> Pattern fails BadPattern {
   }
 
   if not literal.is_empty() { steps.push(:literal(literal)) }
+  if steps.size > max_steps { fail BadPattern { pattern: source, problem: :too_long } }
   Pattern { steps }
 }
 
@@ -100,27 +115,31 @@ pub fn Pattern.read(self, line: Str, earlier: Fields = Fields {}) -> Fields? {
     failed_from: List.filled(@steps.size, line.size + 1),
   }
 
-  if search.matches(@steps, 0, 0) { search.fields } else { none }
+  if search.matches(self, 0, 0) { search.fields } else { none }
 }
 
 // A hole of free text doesn't try again to end at or after its step's `failed_from`. Without that,
 // a long line that nearly matches would take its length to the power of the number of holes.
 type Search { line: Str, fields: Fields, failed_from: List<Int> }
+  claim every end in @failed_from { 0 <= end <= @line.size + 1 }
 
 // Says whether the steps from `index` on match the line from `at` on. Fields are filled only on the
 // way back from a match.
-// allow(may-not-terminate): each call is for a later step, so the pattern's length is the limit.
-fn Search.matches(edit self, steps: [Step], index: Size, at: Size) -> Bool {
-  step = steps.get(index) else return at == @line.size
+fn Search.matches(edit self, pattern: Pattern, index: Size, at: Size) -> Bool {
+  proved require @failed_from.size == pattern.steps.size and @line.is_boundary(at)
+  claim @line == old @line and @failed_from.size == old @failed_from.size
+  decreases max(max_steps - index, 0)
+
+  step = pattern.steps.get(index) else return at == @line.size
   match step {
     :literal(text) => {
-      @line.bytes[at..].starts_with(text) and @matches(steps, index + 1, at + text.size)
+      @line.bytes[at..].starts_with(text) and @matches(pattern, index + 1, at + text.size)
     }
-    :optional(after) => @matches(steps, index + 1, at) or @matches(steps, after, at)
+    :optional(after) => @matches(pattern, index + 1, at) or @matches(pattern, after, at)
     :hole(hole) => {
       (first_end, last_end) = @possible_ends(hole, index, at)
       for end in first_end..=last_end {
-        if @line.is_boundary(end) and @matches(steps, index + 1, end) {
+        if @line.is_boundary(end) and @matches(pattern, index + 1, end) {
           @fields.fill(hole, @line[at..end])
           return true
         }
@@ -140,6 +159,8 @@ const parentheses = ascii_set("()")
 // Returns the first and last places where a hole that starts at `at` may end. Free text may end
 // anywhere, and the other holes take all that they can.
 fn Search.possible_ends(self, hole: Hole, index: Size, at: Size) -> (Int, Int) {
+  proved require index < @failed_from.size and at <= @line.size
+
   match hole {
     :function | :file => (at + 1, @failed_from[index] - 1)
     :text => (at, @failed_from[index] - 1)
@@ -162,6 +183,8 @@ fn Search.possible_ends(self, hole: Hole, index: Size, at: Size) -> (Int, Int) {
 
 // The range is empty if no character of the set is at `at`.
 fn Search.whole_run(self, at: Size, set: AsciiSet) -> (Int, Int) {
+  proved require at <= @line.size
+
   end = @line.bytes.skip(at, set)
   (max(end, at + 1), end)
 }

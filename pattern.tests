@@ -45,6 +45,12 @@ test "a mistake in a pattern is refused" {
     == "the pattern `at <name>` has the unknown hole <name>"
 }
 
+test "the longest pattern is matched, and a longer one is refused" {
+  expect fields_of("<number>,".repeat(128), "1,".repeat(128)) == Fields {}
+  expect Pattern("<number>,".repeat(128) + "<text>") fails BadPattern { problem: :too_long, .. }
+  expect Pattern("[]".repeat(1_000_000)) fails BadPattern { problem: :too_long, .. }
+}
+
 test "a long line that nearly matches is refused quickly" {
   expect fields_of("<text> <function> <file> <text>!", "a ".repeat(20_000)) is none
 }
