@@ -44,7 +44,11 @@ pub fn condense(
   own: [Str],
   min_library_run: RunLength = 3,
 ) -> Condensed {
+  // The claims on `entries_of` say that these make up the trace.
   spec original = layout.entries_of(format, trace)
+  claim result.text == result.pieces.map(piece => piece.text).join("")
+  claim every at in 0..result.pieces.size - 1 { result.pieces[at].text.ends_with("\n") }
+
   claim result.frame_count == original.count(entry => entry.site is not none)
   claim result.pieces.sum(piece => piece.frame_count()) == result.frame_count
   claim pieces.spread(result.pieces).size == original.size
@@ -54,6 +58,14 @@ pub fn condense(
       is_shown(result, original, at)
     }
   }
+
+  // Whatever isn't shown is a frame, and is counted in a fold.
+  claim every at in 0..original.size {
+    is_shown(result, original, at)
+      or (original[at].site is not none and pieces.spread(result.pieces)[at].kind is :fold(_))
+  }
+
+  claim every piece in result.pieces { pieces.tells_its_count(piece) }
 
   claim every entry in original {
     if entry.site is some(site)

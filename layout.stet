@@ -61,15 +61,20 @@ fn FramePattern.new(source: Str) -> FramePattern fails BadPattern {
   FramePattern { lines }
 }
 
-// The entries' texts, put together, are the trace.
 pub fn entries_of(format: Format, trace: Str) -> List<Entry> {
   from trace
+  claim result.flat_map(entry => entry.text.bytes) == trace
+  claim every at in 0..result.size - 1 { result[at].text.ends_with("\n") }
 
   lines = lines_of(trace)
   var entries = List<Entry>(), next_line = 0, start = 0
   while next_line < lines.size {
     invariant 0 <= next_line <= lines.size and start == size_of(lines[..next_line])
     invariant 0 <= start <= trace.size and trace.is_boundary(start)
+    invariant entries.flat_map(entry => entry.text.bytes) == trace[..start]
+    invariant every at, entry in entries {
+      entry.text.ends_with("\n") or (next_line == lines.size and at == entries.size - 1)
+    }
 
     (site, line_count) = format.read_entry(lines[next_line..])
     proof lines_end_at(trace, lines, next_line + line_count)
@@ -80,6 +85,7 @@ pub fn entries_of(format: Format, trace: Str) -> List<Entry> {
     start = end
   }
 
+  proof size_counts_bytes(lines)
   entries
 }
 

@@ -30,6 +30,27 @@ pub spec fn shows(piece: Piece, entry: Entry) -> Bool {
   piece.text == entry.text and piece.kind == if entry.site is none { :message } else { :frame }
 }
 
+// A fold hides something, and its line gives the number, after a margin and three dots.
+pub spec fn tells_its_count(piece: Piece) -> Bool {
+  :fold(fold) = piece.kind else return true
+  fold.count > 0 and begins_with_count(piece.text, fold.count)
+}
+
+spec fn begins_with_count(line: [u8], count: Int) -> Bool {
+  opaque
+  any at in 0..line.size {
+    is_margin(line[..at]) and appears_at(line, "... " + signed_decimal(count) + " ", at)
+  }
+}
+
+spec fn is_margin(text: [u8]) -> Bool {
+  every byte in text { byte is ' ' | '\t' | '|' }
+}
+
+pub spec fn fate_of(piece: Piece) -> Fate {
+  if piece.kind is :fold(fold) { fold.reason } else { none }
+}
+
 // Neighbors that are hidden for the same reason make one fold.
 pub fn gather(entries: [Entry], fates: [Fate], order: Order) -> List<Piece> {
   proved require fates.size == entries.size
@@ -37,17 +58,28 @@ pub fn gather(entries: [Entry], fates: [Fate], order: Order) -> List<Piece> {
     if entries[at].site is none { fates[at] is none }
   }
 
+  proved require every at in 0..entries.size - 1 { entries[at].text.ends_with("\n") }
+
   claim result.sum(piece => piece.frame_count()) == entries.count(entry => entry.site is not none)
   claim spread(result).size == entries.size
   claim every at in 0..entries.size {
     if fates[at] is none { shows(spread(result)[at], entries[at]) }
   }
 
+  claim every at in 0..entries.size { fate_of(spread(result)[at]) == fates[at] }
+  claim every piece in result { tells_its_count(piece) }
+  claim every at in 0..result.size - 1 { result[at].text.ends_with("\n") }
+
   var pieces = List<Piece>(), start = 0
   while start < entries.size {
     invariant 0 <= start <= entries.size and spread(pieces).size == start
     invariant pieces.sum(piece => piece.frame_count())
       == entries[..start].count(entry => entry.site is not none)
+    invariant every at in 0..start { fate_of(spread(pieces)[at]) == fates[at] }
+    invariant every piece in pieces { tells_its_count(piece) }
+    invariant every at, piece in pieces {
+      piece.text.ends_with("\n") or (start == entries.size and at == pieces.size - 1)
+    }
 
     var end = start + 1
     if fates[start] is some(reason) {
@@ -76,8 +108,15 @@ pub fn gather(entries: [Entry], fates: [Fate], order: Order) -> List<Piece> {
 
 // The line is indented like the first frame that it hides, and ends like the last.
 fn fold_line(fold: Fold, order: Order, first: Str, last: Str) -> Text {
+  claim begins_with_count(result, fold.count)
+  claim if last.ends_with("\n") { result.ends_with("\n") }
+
   line_end = if last.ends_with("\r\n") { "\r\n" } else if last.ends_with("\n") { "\n" } else { "" }
-  "{margin_of(first)}... {fold.description(order)}{line_end}"
+  margin = margin_of(first)
+  line = "{margin}... {fold.count} {fold.description(order)}{line_end}"
+  prove line[..margin.size] == margin and is_margin(margin)
+  prove appears_at(line, "... " + signed_decimal(fold.count) + " ", margin.size)
+  line
 }
 
 fn Fold.description(self, order: Order) -> Text {
@@ -88,9 +127,9 @@ fn Fold.description(self, order: Order) -> Text {
   }
 
   match @reason {
-    :library => "{@count} library {frames}"
-    :cycle(period) => "{@count} {frames} repeating the {period} {inward}"
-    :recursion => "{@count} {frames} repeating ones {inward}"
-    :shared => "{@count} {frames} shared with the trace {outward}"
+    :library => "library {frames}"
+    :cycle(period) => "{frames} repeating the {period} {inward}"
+    :recursion => "{frames} repeating ones {inward}"
+    :shared => "{frames} shared with the trace {outward}"
   }
 }

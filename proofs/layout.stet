@@ -36,8 +36,13 @@ proof fn lines_end_at(trace: Str, lines: [Str], count: Int) {
   require are_lines_of(lines, trace), 0 < count <= lines.size
 
   spec end = size_of(lines[..count])
-  claim end == trace.size
-    or (count < lines.size and 0 < end < trace.size and trace[end - 1] == '\n')
+  claim if count == lines.size {
+    end == trace.size
+  } else {
+    0 < end <= trace.size and trace[end - 1] == '\n'
+  }
+
+  claim count == lines.size or size_of(lines[..count - 1]) < end
   claim trace.is_boundary(end)
 
   size_counts_bytes(lines[..count])
