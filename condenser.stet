@@ -12,6 +12,7 @@ import ./formats
 import ./layout
 import ./pattern
 import ./pieces
+import ./promises
 import ./signature
 
 pub type Format = layout.Format
@@ -74,11 +75,21 @@ pub fn condense(
     }
   }
 
+  spec frames = innermost_first(original, format.order)
+  spec reasons = innermost_first(pieces.fates_of(result.pieces), format.order)
+  claim every at in 0..frames.size {
+    if reasons[at] is some(reason) { promises.is_true(reason, frames, at, own) }
+  }
+
   entries = layout.entries_of(format, trace)
   outward = turned(entries, format.order)
   rules = folding.Rules { own, min_library_run }
-  fates = turned(folding.decide(outward, rules), format.order)
+  decided = folding.decide(outward, rules)
+  fates = turned(decided, format.order)
   kept = pieces.gather(entries, fates, format.order)
+  prove pieces.fates_of(kept) == fates
+  prove innermost_first(fates, format.order) == decided
+  prove innermost_first(entries, format.order) == outward
   Condensed {
     text: kept.map(piece => piece.text[..]).join(""),
     pieces: kept,
@@ -97,6 +108,10 @@ spec fn is_origin(entries: [layout.Entry], at: Int, order: Order) -> Bool {
 spec fn is_shown(condensed: Condensed, entries: [layout.Entry], at: Int) -> Bool {
   spread = pieces.spread(condensed.pieces)
   0 <= at < min(spread.size, entries.size) and pieces.shows(spread[at], entries[at])
+}
+
+spec fn innermost_first<T: Exact>(items: [T], order: Order) -> [T] {
+  if order == :innermost_first { items } else { items.reversed() }
 }
 
 // Turns a list from the order of the page to innermost first, or back.

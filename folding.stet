@@ -1,7 +1,10 @@
 // Decides which frames to hide. Here a trace always runs from the innermost frame outward, and a
 // stack is a run of frames with no message between them. Each stack's cause is the next one.
 
+part proofs/folding
+
 import ./layout { Entry, Site }
+import ./promises { is_in_shared_tail, is_true, next_frame, next_message, repeats }
 
 pub type Reason =
   | library      // None of the frames is the user's own.
@@ -25,6 +28,8 @@ pub type RunLength = Int where it >= 1
 pub data Rules { own: [Str], min_library_run: RunLength }
 
 pub fn Rules.is_own(self, entry: Entry) -> Bool {
+  claim result == promises.is_own(entry, @own)
+
   site = entry.site else return false
   @own.any(prefix => site.function.starts_with(prefix) or site.file.starts_with(prefix))
     or holds_own_path(site.file, @own)
@@ -48,6 +53,12 @@ pub spec fn is_in_view(site: Site?, entries: [Entry], fates: [Fate]) -> Bool {
   any at in 0..min(entries.size, fates.size) { fates[at] is none and entries[at].site == site }
 }
 
+pub spec fn is_explained(fate: Fate, entries: [Entry], at: Int, own: [Str]) -> Bool {
+  opaque
+  reason = fate else return true
+  0 <= at < entries.size and is_true(reason, entries, at, own)
+}
+
 spec fn is_in_view_from(start: Int, site: Site?, entries: [Entry], fates: [Fate]) -> Bool {
   any at in max(start, 0)..min(entries.size, fates.size) {
     fates[at] is none and entries[at].site == site
@@ -65,6 +76,8 @@ pub fn decide(entries: [Entry], rules: Rules) -> List<Fate> {
     if rules.is_own(entry) { is_in_view(entry.site, entries, result) }
   }
 
+  claim every at in 0..entries.size { is_explained(result[at], entries, at, rules.own) }
+
   var fates = List<Fate>.filled(entries.size, none), end = entries.size, cause = entries[..0]
   while end > 0 {
     invariant every at in 0..entries.size {
@@ -79,6 +92,13 @@ pub fn decide(entries: [Entry], rules: Rules) -> List<Fate> {
     invariant every entry in cause {
       if rules.is_own(entry) { is_in_view_from(end, entry.site, entries, fates) }
     }
+
+    invariant every at in end..entries.size { is_explained(fates[at], entries, at, rules.own) }
+    invariant end == entries.size
+      or end == 0
+      or entries[end].site is none
+      or entries[end - 1].site is none
+    invariant cause == run_after(entries, end)
 
     if entries[end - 1].site is none {
       end -= 1
@@ -96,6 +116,10 @@ pub fn decide(entries: [Entry], rules: Rules) -> List<Fate> {
     tail_start = end - shared_tail_size(stack, cause)
     hide_in_stack(entries[start..tail_start], rules, edit fates[start..tail_start])
     fates[tail_start..end].fill(:shared)
+    proof explained_in_trace(entries, start, tail_start, fates[start..tail_start], rules.own)
+    proof tail_is_shared(entries, tail_start, end)
+    prove every at in start..end { is_explained(fates[at], entries, at, rules.own) }
+    prove stack == run_after(entries, start)
     cause = stack
     end = start
   }
@@ -128,6 +152,8 @@ fn hide_in_stack(stack: [Entry], rules: Rules, edit fates: [Fate]) {
     if rules.is_own(entry) { is_in_view(entry.site, stack, fates) }
   }
 
+  claim every at in 0..stack.size { is_explained_in_stack(fates[at], stack, at, rules.own) }
+
   firsts = first_positions(stack)
 
   // These frames aren't folded as library code. The first one is where the error arose.
@@ -144,6 +170,8 @@ fn hide_in_stack(stack: [Entry], rules: Rules, edit fates: [Fate]) {
     invariant every at in 0..stack.size {
       if firsts[at] == at { fates[at] is none }
     }
+
+    invariant every at in 0..stack.size { fates[at] is none or is_repeat(fates[at], firsts, at) }
 
     var end = start
     while end < stack.size and firsts[end] < end {
@@ -164,6 +192,8 @@ fn hide_in_stack(stack: [Entry], rules: Rules, edit fates: [Fate]) {
     start = end + 1
   }
 
+  spec repeat_fates = fates
+  proof repeats_are_explained(stack, firsts, fates, rules.own)
   hide_library_runs(stays, rules.min_library_run, edit fates)
 
   // The first frame with each of the user's sites is the one that's shown.
@@ -197,16 +227,26 @@ fn first_positions(stack: [Entry]) -> List<Size> {
 // Hides what's worth hiding in `start..limit`, where every frame has come up before.
 fn hide_repeats(ids: [Size], start: Size, limit: Size, edit fates: [Fate]) {
   proved require start <= limit <= ids.size and ids.size == fates.size
+  proved require every at in start..limit { ids[at] < at }
   claim every at in 0..fates.size { start <= at < limit or fates[at] == (old fates)[at] }
+  claim every at in 0..fates.size {
+    fates[at] == (old fates)[at] or is_repeat(fates[at], ids, at)
+  }
 
   // What's left before a cycle is its first round, which may hold a shorter cycle. Each pass at
   // least halves the frames that are left.
   var end = limit
   while end - start >= min_repeats {
+    invariant every at in 0..fates.size {
+      fates[at] == (old fates)[at] or is_repeat(fates[at], ids, at)
+    }
+
     period = shortest_period(ids[start..end])
     var cycle_start = end
     while cycle_start > max(start, period)
         and ids[cycle_start - 1] == ids[cycle_start - 1 - period] {
+      invariant every at in cycle_start..end { at >= period and ids[at] == ids[at - period] }
+
       cycle_start -= 1
     }
 
@@ -227,6 +267,8 @@ fn is_deep(ids: [Size], visits: Size) -> Bool {
 // The least distance at which all the ids repeat, by Knuth, Morris and Pratt's table of borders. A
 // border is a proper prefix that's also a suffix.
 fn shortest_period(ids: [Size]) -> Size {
+  claim ids.size == 0 or result > 0
+
   var borders = List<Size>.filled(ids.size, 0), border = 0
   for at in 1..ids.size {
     invariant border < at and borders.size == ids.size
@@ -243,7 +285,7 @@ fn shortest_period(ids: [Size]) -> Size {
 fn hide_library_runs(stays: [Bool], min_run: RunLength, edit fates: [Fate]) {
   proved require stays.size == fates.size
   claim every at in 0..fates.size {
-    if stays[at] { fates[at] == (old fates)[at] }
+    fates[at] == (old fates)[at] or (fates[at] == :library and not stays[at])
   }
 
   var start = 0

@@ -47,7 +47,10 @@ spec fn is_margin(text: [u8]) -> Bool {
   every byte in text { byte is ' ' | '\t' | '|' }
 }
 
-pub spec fn fate_of(piece: Piece) -> Fate {
+// For each entry of the original, in order, the reason that the pieces give for hiding it.
+pub spec fn fates_of(pieces: [Piece]) -> [Fate] { spread(pieces).map(piece => fate_of(piece)) }
+
+spec fn fate_of(piece: Piece) -> Fate {
   if piece.kind is :fold(fold) { fold.reason } else { none }
 }
 
