@@ -81,6 +81,17 @@ pub fn condense(
     if reasons[at] is some(reason) { promises.is_true(reason, frames, at, own) }
   }
 
+  // What should be folded is.
+  claim every at in 0..frames.size {
+    if promises.starts_foldable_tail(frames, at) {
+      reasons[at] == :shared and reasons[at + 1] == :shared
+    }
+  }
+
+  claim every at in 0..frames.size {
+    not promises.shows_library_run(frames, reasons, at, at + min_library_run, own)
+  }
+
   entries = layout.entries_of(format, trace)
   outward = turned(entries, format.order)
   rules = folding.Rules { own, min_library_run }

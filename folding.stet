@@ -4,7 +4,10 @@
 part proofs/folding
 
 import ./layout { Entry, Site }
-import ./promises { is_in_shared_tail, is_true, next_frame, next_message, repeats }
+import ./promises {
+  is_in_shared_tail, is_true, next_frame, next_message, repeats, shows_library_run,
+  starts_foldable_tail,
+}
 
 pub type Reason =
   | library      // None of the frames is the user's own.
@@ -59,6 +62,14 @@ pub spec fn is_explained(fate: Fate, entries: [Entry], at: Int, own: [Str]) -> B
   0 <= at < entries.size and is_true(reason, entries, at, own)
 }
 
+// No shared tail or long run of library frames that begins at `start` or later is left unfolded.
+pub spec fn folds_from(start: Int, entries: [Entry], fates: [Fate], rules: Rules) -> Bool {
+  fates.size == entries.size and every at in max(start, 0)..entries.size {
+    (not starts_foldable_tail(entries, at) or (fates[at] == :shared and fates[at + 1] == :shared))
+      and not shows_library_run(entries, fates, at, at + rules.min_library_run, rules.own)
+  }
+}
+
 spec fn is_in_view_from(start: Int, site: Site?, entries: [Entry], fates: [Fate]) -> Bool {
   any at in max(start, 0)..min(entries.size, fates.size) {
     fates[at] is none and entries[at].site == site
@@ -77,6 +88,7 @@ pub fn decide(entries: [Entry], rules: Rules) -> List<Fate> {
   }
 
   claim every at in 0..entries.size { is_explained(result[at], entries, at, rules.own) }
+  claim folds_from(0, entries, result, rules)
 
   var fates = List<Fate>.filled(entries.size, none), end = entries.size, cause = entries[..0]
   while end > 0 {
@@ -100,7 +112,10 @@ pub fn decide(entries: [Entry], rules: Rules) -> List<Fate> {
       or entries[end - 1].site is none
     invariant cause == run_after(entries, end)
 
+    invariant folds_from(end, entries, fates, rules)
+
     if entries[end - 1].site is none {
+      proof message_needs_no_fold(entries, end, fates, rules)
       end -= 1
       continue
     }
@@ -114,12 +129,16 @@ pub fn decide(entries: [Entry], rules: Rules) -> List<Fate> {
 
     stack = entries[start..end]
     tail_start = end - shared_tail_size(stack, cause)
+    spec before = fates
     hide_in_stack(entries[start..tail_start], rules, edit fates[start..tail_start])
     fates[tail_start..end].fill(:shared)
     proof explained_in_trace(entries, start, tail_start, fates[start..tail_start], rules.own)
     proof tail_is_shared(entries, tail_start, end)
     prove every at in start..end { is_explained(fates[at], entries, at, rules.own) }
     prove stack == run_after(entries, start)
+    proof tail_is_longest(entries, start, tail_start, end)
+    proof library_runs_are_hidden(entries, start, tail_start, end, fates, rules)
+    proof stack_is_folded(entries, start, tail_start, end, before, fates, rules)
     cause = stack
     end = start
   }
@@ -133,6 +152,10 @@ fn shared_tail_size(stack: [Entry], cause: [Entry]) -> Size {
   claim result == 0 or (result < stack.size and result <= cause.size)
   claim every at in stack.size - result..stack.size {
     stack[at].site == cause[at - stack.size + cause.size].site
+  }
+
+  claim every size in min_repeats..stack.size {
+    if ends_alike(stack, cause, size) { size <= result }
   }
 
   var size = 0
@@ -154,6 +177,10 @@ fn hide_in_stack(stack: [Entry], rules: Rules, edit fates: [Fate]) {
 
   claim every at in 0..stack.size { is_explained_in_stack(fates[at], stack, at, rules.own) }
 
+  claim every at in 0..stack.size {
+    not shows_in_stack(stack, fates, at, at + rules.min_library_run, rules.own)
+  }
+
   firsts = first_positions(stack)
 
   // These frames aren't folded as library code. The first one is where the error arose.
@@ -173,6 +200,10 @@ fn hide_in_stack(stack: [Entry], rules: Rules, edit fates: [Fate]) {
 
     invariant every at in 0..stack.size { fates[at] is none or is_repeat(fates[at], firsts, at) }
 
+    invariant every at in 0..stack.size {
+      if stays[at] { may_stay(stack, at, rules.own) }
+    }
+
     var end = start
     while end < stack.size and firsts[end] < end {
       invariant every at in start..end { firsts[at] < at }
@@ -186,7 +217,19 @@ fn hide_in_stack(stack: [Entry], rules: Rules, edit fates: [Fate]) {
       hide_repeats(firsts, start, end, edit fates)
 
       // Otherwise nothing would show what was recursing.
-      for first in firsts[start..end] { stays[first] = true }
+      for repeat in start..end {
+        invariant stays.size == stack.size and stays[0]
+        invariant every at in 0..stack.size {
+          if rules.is_own(stack[at]) { stays[at] }
+        }
+
+        invariant every at in 0..stack.size {
+          if stays[at] { may_stay(stack, at, rules.own) }
+        }
+
+        prove firsts[repeat] < repeat and stack[firsts[repeat]].site == stack[repeat].site
+        stays[firsts[repeat]] = true
+      }
     }
 
     start = end + 1
@@ -288,8 +331,16 @@ fn hide_library_runs(stays: [Bool], min_run: RunLength, edit fates: [Fate]) {
     fates[at] == (old fates)[at] or (fates[at] == :library and not stays[at])
   }
 
+  claim every from in 0..fates.size - min_run + 1 {
+    any at in from..from + min_run { stays[at] or fates[at] is not none }
+  }
+
   var start = 0
   while start < fates.size {
+    invariant every from in 0..min(start, fates.size - min_run + 1) {
+      any at in from..from + min_run { stays[at] or fates[at] is not none }
+    }
+
     var end = start
     while end < fates.size and fates[end] is none and not stays[end] { end += 1 }
     if end - start >= min_run { fates[start..end].fill(:library) }

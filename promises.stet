@@ -1,9 +1,9 @@
-// What the reasons for a fold mean, in terms for claims. Nothing here is built, and none of it
-// calls the code that it judges, apart from `holds_own_path`.
+// What the reasons for a fold mean, and what has to be folded, in terms for claims. Nothing here is
+// built, and none of it calls the code that it judges, apart from `holds_own_path`.
 //
 // The entries run from the innermost frame outward. A run is frames with no message between them.
 
-import ./folding { Reason, holds_own_path }
+import ./folding { Fate, Reason, holds_own_path }
 import ./layout { Entry }
 
 pub spec fn is_own(entry: Entry, own: [Str]) -> Bool {
@@ -37,6 +37,36 @@ pub spec fn is_in_shared_tail(entries: [Entry], start: Int) -> Bool {
   0 <= start < end
     and start + shift >= cause_start
     and every at in start..end { entries[at].site == entries[at + shift].site }
+}
+
+// At least two frames are shared from `start` on, and the error didn't arise in one of them.
+pub spec fn starts_foldable_tail(entries: [Entry], start: Int) -> Bool {
+  is_in_shared_tail(entries, start)
+    and start > 0
+    and entries[start - 1].site is not none
+    and start + 2 <= next_message(entries, start)
+}
+
+// A library's frame that has no excuse to be shown: no error arose in it, and it didn't recurse.
+pub spec fn is_plain_library(entries: [Entry], at: Int, own: [Str]) -> Bool {
+  0 < at < entries.size
+    and entries[at].site is not none
+    and entries[at - 1].site is not none
+    and not is_own(entries[at], own)
+    and every later in at + 1..entries.size { not repeats(entries, at, later) }
+}
+
+// All the entries in `start..end` are plain library frames, and are shown.
+pub spec fn shows_library_run(
+  entries: [Entry],
+  fates: [Fate],
+  start: Int,
+  end: Int,
+  own: [Str],
+) -> Bool {
+  0 <= start
+    and end <= fates.size
+    and every at in start..end { fates[at] is none and is_plain_library(entries, at, own) }
 }
 
 // Where the first message from `start` on is, or else the end.

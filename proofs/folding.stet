@@ -79,3 +79,153 @@ proof fn tail_is_shared(entries: [Entry], start: Int, end: Int) {
     prove next_message(entries, at) == end
   }
 }
+
+spec fn ends_alike(stack: [Entry], cause: [Entry], size: Int) -> Bool {
+  0 <= size <= min(stack.size, cause.size) and every at in stack.size - size..stack.size {
+    stack[at].site == cause[at - stack.size + cause.size].site
+  }
+}
+
+spec fn may_stay(stack: [Entry], at: Int, own: [Str]) -> Bool {
+  at <= 0
+    or at >= stack.size
+    or promises.is_own(stack[at], own)
+    or any later in at + 1..stack.size { stack[later].site == stack[at].site }
+}
+
+spec fn shows_in_stack(stack: [Entry], fates: [Fate], start: Int, end: Int, own: [Str]) -> Bool {
+  0 <= start
+    and end <= fates.size
+    and every at in start..end { fates[at] is none and not may_stay(stack, at, own) }
+}
+
+spec fn is_stack(entries: [Entry], start: Int, end: Int) -> Bool {
+  0 <= start < end <= entries.size
+    and (start == 0 or entries[start - 1].site is none)
+    and (end == entries.size or entries[end].site is none)
+    and every at in start..end { entries[at].site is not none }
+}
+
+proof fn message_needs_no_fold(entries: [Entry], end: Int, fates: [Fate], rules: Rules) {
+  require 0 < end <= entries.size,
+    entries[end - 1].site is none,
+    folds_from(end, entries, fates, rules)
+  claim folds_from(end - 1, entries, fates, rules)
+
+  prove not promises.is_plain_library(entries, end - 1, rules.own)
+  prove next_message(entries, end - 1) == end - 1
+}
+
+proof fn tail_is_longest(entries: [Entry], start: Int, tail_start: Int, end: Int) {
+  require is_stack(entries, start, end)
+  require every size in 2..end - start {
+    if ends_alike(entries[start..end], run_after(entries, end), size) { size <= end - tail_start }
+  }
+
+  claim every at in start..end {
+    if starts_foldable_tail(entries, at) { tail_start <= at and at + 2 <= end }
+  } by {
+    prove next_message(entries, at) == end
+    prove ends_alike(entries[start..end], run_after(entries, end), end - at)
+  }
+}
+
+proof fn library_runs_are_hidden(
+  entries: [Entry],
+  start: Int,
+  tail_start: Int,
+  end: Int,
+  fates: [Fate],
+  rules: Rules,
+) {
+  require is_stack(entries, start, end), start < tail_start <= end, fates.size == entries.size
+  require every at in tail_start..end { fates[at] == :shared }
+  require every at in 0..tail_start - start {
+    not shows_in_stack(
+      entries[start..tail_start],
+      fates[start..tail_start],
+      at,
+      at + rules.min_library_run,
+      rules.own,
+    )
+  }
+
+  claim every at in start..end {
+    not shows_library_run(entries, fates, at, at + rules.min_library_run, rules.own)
+  } by {
+    if shows_library_run(entries, fates, at, at + rules.min_library_run, rules.own) {
+      run_is_in_stack(
+        entries,
+        start,
+        tail_start,
+        end,
+        fates,
+        at,
+        at + rules.min_library_run,
+        rules.own,
+      )
+    }
+  }
+}
+
+proof fn run_is_in_stack(
+  entries: [Entry],
+  start: Int,
+  tail_start: Int,
+  end: Int,
+  fates: [Fate],
+  from: Int,
+  to: Int,
+  own: [Str],
+) {
+  require is_stack(entries, start, end), start < tail_start <= end, fates.size == entries.size
+  require every at in tail_start..end { fates[at] == :shared }
+  require start <= from < end, from < to, shows_library_run(entries, fates, from, to, own)
+  claim to <= tail_start
+  claim shows_in_stack(
+    entries[start..tail_start],
+    fates[start..tail_start],
+    from - start,
+    to - start,
+    own,
+  )
+
+  prove fates[from] is none
+  prove not promises.is_plain_library(entries, end, own)
+  prove tail_start == end or fates[tail_start] == :shared
+  prove to <= tail_start
+  prove every at in from - start..to - start {
+    not may_stay(entries[start..tail_start], at, own)
+  } by {
+    prove promises.is_plain_library(entries, start + at, own)
+    prove every later in at + 1..tail_start - start {
+      entries[start..tail_start][later].site != entries[start + at].site
+    } by {
+      prove not repeats(entries, start + at, start + later)
+    }
+  }
+}
+
+proof fn stack_is_folded(
+  entries: [Entry],
+  start: Int,
+  tail_start: Int,
+  end: Int,
+  before: [Fate],
+  fates: [Fate],
+  rules: Rules,
+) {
+  require 0 <= start < tail_start <= end <= entries.size, fates.size == entries.size
+  require folds_from(end, entries, before, rules)
+  require every at in end..entries.size { fates[at] == before[at] }
+  require every at in tail_start..end { fates[at] == :shared }
+  require every at in start..end {
+    if starts_foldable_tail(entries, at) { tail_start <= at and at + 2 <= end }
+  }
+
+  require every at in start..end {
+    not shows_library_run(entries, fates, at, at + rules.min_library_run, rules.own)
+  }
+
+  claim folds_from(start, entries, fates, rules)
+}
