@@ -92,6 +92,12 @@ pub fn condense(
     not promises.shows_library_run(frames, reasons, at, at + min_library_run, own)
   }
 
+  claim (result.signature is none) == (result.frame_count == 0)
+
+  // proved.stet shows from this that line numbers play no part.
+  claim result.signature
+    == signature.of(signature.marks_of(turned(original, format.order), format), format.order)
+
   entries = layout.entries_of(format, trace)
   outward = turned(entries, format.order)
   rules = folding.Rules { own, min_library_run }
@@ -105,7 +111,7 @@ pub fn condense(
     text: kept.map(piece => piece.text[..]).join(""),
     pieces: kept,
     frame_count: entries.count(entry => entry.site is not none),
-    signature: signature.of(outward, format),
+    signature: signature.of(signature.marks_of(outward, format), format.order),
   }
 }
 

@@ -4,31 +4,49 @@
 
 import codec
 import sha256 { Sha256 }
-import ./layout { Entry, Format }
+import ./layout { Entry, Format, Order }
 
 const signature_bytes = 16
 
-// Hashes each error's type, and the distinct functions and files of its frames. The entries run
-// from the innermost frame outward. What was folded plays no part, as it depends on line numbers.
-pub fn of(entries: [Entry], format: Format) -> Text? {
+// All that the signature is told of an entry. A line number has no place to go.
+pub type Mark = frame(Str, Str) | error(Str) | other
+
+pub fn marks_of(entries: [Entry], format: Format) -> List<Mark> {
+  from entries
+
+  entries.map(entry => mark_of(entry, format))
+}
+
+fn mark_of(entry: Entry, format: Format) -> Mark {
+  from entry
+
+  if entry.site is some(site) { return :frame(site.function, site.file) }
+  if layout.error_type(format, entry.text) is some(name) { :error(name) } else { :other }
+}
+
+// Hashes each error's type, and the distinct functions and files of its frames. The marks run from
+// the innermost frame outward. What was folded plays no part, as it depends on line numbers.
+pub fn of(marks: [Mark], order: Order) -> Text? {
+  claim (result is none) == marks.all(mark => mark is not :frame(_, _))
+
   // Otherwise the wrong format would quietly put all crashes in one group.
-  if entries.all(entry => entry.site is none) { return none }
+  if marks.all(mark => mark is not :frame(_, _)) { return none }
 
   var hash = Sha256(), seen = Set<(Str, Str)>(), start = 0
-  while start < entries.size {
-    if entries[start].site is some(site) {
-      if not seen.has((site.function, site.file)) {
-        seen.add((site.function, site.file))
-        hash.add("frame\n{site.function}\n{site.file}\n")  // No field holds a line break.
+  while start < marks.size {
+    if marks[start] is :frame(function, file) {
+      if not seen.has((function, file)) {
+        seen.add((function, file))
+        hash.add("frame\n{function}\n{file}\n")  // No field holds a line break.
       }
 
       start += 1
       continue
     }
 
-    rest = entries[start..]
-    message = rest[..rest.find_where(entry => entry.site is not none) else rest.size]
-    if type_of_error(message, format) is some(name) {
+    rest = marks[start..]
+    message = rest[..rest.find_where(mark => mark is :frame(_, _)) else rest.size]
+    if type_of_error(message, order) is some(name) {
       hash.add("error\n{name}\n")
       seen.clear()
     }
@@ -40,11 +58,11 @@ pub fn of(entries: [Entry], format: Format) -> Text? {
 }
 
 // Takes the first type in the order of the page, since a message's later lines can say anything.
-fn type_of_error(message: [Entry], format: Format) -> Str? {
+fn type_of_error(message: [Mark], order: Order) -> Str? {
   from message
 
-  names = message.filter_map(line => layout.error_type(format, line.text))
-  match format.order {
+  names = message.filter_map(mark => if mark is :error(name) { name } else { none })
+  match order {
     :innermost_first => try names.first()
     :innermost_last => try names.last()
   }
