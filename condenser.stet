@@ -104,6 +104,20 @@ pub fn condense(
   decided = folding.decide(outward, rules)
   fates = turned(decided, format.order)
   kept = pieces.gather(entries, fates, format.order)
+
+  // Without these two steps the search is too long for a user's `stet add` to repeat.
+  prove every at in 0..entries.size {
+    if rules.is_own(entries[at]) { folding.is_in_view(entries[at].site, entries, fates) }
+  } by {
+    prove entries[at]
+      == outward[if format.order == :innermost_first { at } else { entries.size - 1 - at }]
+    in_view_when_turned(entries[at].site, entries, decided, format.order)
+  }
+
+  prove every at in 0..entries.size {
+    if fates[at] is none { pieces.shows(pieces.spread(kept)[at], entries[at]) }
+  }
+
   prove pieces.fates_of(kept) == fates
   prove innermost_first(fates, format.order) == decided
   prove innermost_first(entries, format.order) == outward
@@ -129,6 +143,17 @@ spec fn is_shown(condensed: Condensed, entries: [layout.Entry], at: Int) -> Bool
 
 spec fn innermost_first<T: Exact>(items: [T], order: Order) -> [T] {
   if order == :innermost_first { items } else { items.reversed() }
+}
+
+proof fn in_view_when_turned(
+  site: layout.Site?,
+  entries: [layout.Entry],
+  decided: [folding.Fate],
+  order: Order,
+) {
+  require decided.size == entries.size,
+    folding.is_in_view(site, innermost_first(entries, order), decided)
+  claim folding.is_in_view(site, entries, innermost_first(decided, order))
 }
 
 // Turns a list from the order of the page to innermost first, or back.

@@ -40,7 +40,7 @@ pub fn Rules.is_own(self, entry: Entry) -> Bool {
 
 // Node prints `name (path)`. If the name has a " (" too, as a nested eval's does, the rest of it is
 // read as the start of the file. Reading it otherwise would change signatures that users store.
-pub fn holds_own_path(file: Str, own: [Str]) -> Bool {
+fn holds_own_path(file: Str, own: [Str]) -> Bool {
   file.has('(') and file.split_text(" (")[1..].any(path => {
     own.any(prefix => path.trim_prefix("file://").starts_with(prefix))
   })

@@ -1,15 +1,22 @@
 // What the reasons for a fold mean, and what has to be folded, in terms for claims. Nothing here is
-// built, and none of it calls the code that it judges, apart from `holds_own_path`.
+// built, and none of it calls the code that it judges.
 //
 // The entries run from the innermost frame outward. A run is frames with no message between them.
 
-import ./folding { Fate, Reason, holds_own_path }
+import ./folding { Fate, Reason }
 import ./layout { Entry }
 
 pub spec fn is_own(entry: Entry, own: [Str]) -> Bool {
   site = entry.site else return false
   own.any(prefix => site.function.starts_with(prefix) or site.file.starts_with(prefix))
     or holds_own_path(site.file, own)
+}
+
+spec fn holds_own_path(file: [u8], own: [Str]) -> Bool {
+  parts = file.text_parts(" (")
+  file.has('(') and any at in 1..parts.size {
+    own.any(prefix => (parts[at].strip_prefix("file://") else parts[at]).starts_with(prefix))
+  }
 }
 
 // The reason is a true one for hiding the frame at `at`.
