@@ -1,7 +1,5 @@
 // Splits a trace into frames and messages, by a description of how its lines look.
 
-part proofs/layout
-
 import ./pattern { BadPattern, Fields, Pattern }
 
 // Which end of an error's frames is the one where it arose. An error's cause is taken to be the
@@ -66,98 +64,92 @@ pub fn entries_of(format: Format, trace: Str) -> List<Entry> {
   claim result.flat_map(entry => entry.text.bytes) == trace
   claim every at in 0..result.size - 1 { result[at].text.ends_with("\n") }
 
-  lines = lines_of(trace)
-  var entries = List<Entry>(), next_line = 0, start = 0
-  while next_line < lines.size {
-    invariant 0 <= next_line <= lines.size and start == size_of(lines[..next_line])
-    invariant 0 <= start <= trace.size and trace.is_boundary(start)
+  var entries = List<Entry>(), start = 0
+  while start < trace.size {
+    invariant trace.is_boundary(start)
     invariant entries.flat_map(entry => entry.text.bytes) == trace[..start]
     invariant every at, entry in entries {
-      entry.text.ends_with("\n") or (next_line == lines.size and at == entries.size - 1)
+      entry.text.ends_with("\n") or (start == trace.size and at == entries.size - 1)
     }
 
-    (site, line_count) = format.read_entry(lines[next_line..])
-    proof lines_end_at(trace, lines, next_line + line_count)
-    proof sizes_add_up(lines, next_line, next_line + line_count)
-    end = start + total_size(lines[next_line..next_line + line_count])
+    (site, end) = format.read_entry(trace, start)
     entries.push(Entry { text: trace[start..end], site })
-    next_line += line_count
     start = end
   }
 
-  proof size_counts_bytes(lines)
   entries
 }
 
-fn total_size(lines: [Str]) -> Size {
-  proved require size_of(lines) <= Size.largest()
-  claim result == size_of(lines)
-
-  lines.sum(line => line.size)
-}
-
-// This is `split_inclusive`, whose proof is too long a search for a user's build to repeat.
-fn lines_of(trace: Str) -> List<Str> {
+// Returns the site of the frame that begins at `start`, if any, and where the entry ends.
+fn Format.read_entry(self, trace: Str, start: Size) -> (Site?, Size) {
   from trace
-  claim are_lines_of(result, trace)
+  require start < trace.size and trace.is_boundary(start)
+  claim start < result.1 <= trace.size
+  claim is_line_end(trace, result.1)
 
-  var lines = List<Str>(), start = 0
-  while start < trace.size {
-    invariant trace.is_boundary(start) and bytes_of(lines) == trace[..start]
-    invariant every at, line in lines {
-      line.ends_with("\n") or (start == trace.size and at == lines.size - 1)
-    }
-
-    end = if trace[start..].find('\n') is some(size) { start + size + 1 } else { trace.size }
-    lines.push(trace[start..end])
-    start = end
-  }
-
-  lines
-}
-
-// Returns the site of the frame that the lines begin with, if any, and the entry's number of lines.
-fn Format.read_entry(self, lines: [Str]) -> (Site?, Size) {
-  from lines
-  proved require lines.size > 0
-  claim 1 <= result.1 <= lines.size
-
-  (site, frame_lines) = @read_frame(lines) else return (none, 1)
-  var line_count = frame_lines
+  (site, frame_end) = @read_frame(trace, start) else return (none, line_end(trace, start))
+  var end = frame_end
   if @has_source_lines {
     // A trace that was trimmed has its first frame further left than the others.
-    depth = margin_of(lines[0]).size
-    while lines.get(line_count) is some(line)
-        and margin_of(line).size > depth
-        and @read_frame(lines[line_count..]) is none {
-      line_count += 1
+    depth = margin_of(trace[start..]).size
+    while end < trace.size
+        and margin_of(trace[end..]).size > depth
+        and @read_frame(trace, end) is none {
+      invariant start < end <= trace.size
+      invariant is_line_end(trace, end)
+
+      end = line_end(trace, end)
     }
   }
 
-  (site, line_count)
+  (site, end)
 }
 
-fn Format.read_frame(self, lines: [Str]) -> (Site, Size)? {
-  from lines
-  claim if result is some(found) { 1 <= found.1 <= lines.size }
+fn Format.read_frame(self, trace: Str, start: Size) -> (Site, Size)? {
+  from trace
+  require trace.is_boundary(start)
+  claim if result is some(found) { start < found.1 <= trace.size }
+  claim if result is some(found) { is_line_end(trace, found.1) }
 
   for frame in @frames {
-    if frame.read(lines) is some(site) { return (site, frame.lines.size) }
+    if frame.read(trace, start) is some(found) { return found }
   }
 
   none
 }
 
-fn FramePattern.read(self, lines: [Str]) -> Site? {
-  from lines
-  claim result is none or @lines.size <= lines.size
+fn FramePattern.read(self, trace: Str, start: Size) -> (Site, Size)? {
+  from trace
+  require trace.is_boundary(start)
+  claim if result is some(found) { start < found.1 <= trace.size }
+  claim if result is some(found) { is_line_end(trace, found.1) }
 
-  var fields = Fields {}
+  var fields = Fields {}, end = start
   for index, line_pattern in @lines {
-    fields = try line_pattern.read(content_of(try lines.get(index)), fields)
+    invariant start + index <= end <= trace.size
+    invariant if index == 0 { end == start } else { is_line_end(trace, end) }
+
+    if end == trace.size { return none }
+    line_start = end
+    end = line_end(trace, line_start)
+    fields = try line_pattern.read(content_of(trace[line_start..end]), fields)
   }
 
-  Site { function: fields.function, file: fields.file, line: fields.line, column: fields.column }
+  Fields { function, file, line, column, .. } = fields
+  (Site { function, file, line, column }, end)
+}
+
+// Where the line that begins at `start` ends, after its line break if it has one.
+fn line_end(trace: Str, start: Size) -> Size {
+  require start < trace.size
+  claim start < result <= trace.size
+  claim is_line_end(trace, result)
+
+  if trace.bytes[start..].find('\n') is some(size) { start + size + 1 } else { trace.size }
+}
+
+spec fn is_line_end(trace: Str, at: Int) -> Bool {
+  trace.is_boundary(at) and (at == trace.size or (0 < at < trace.size and trace[at - 1] == '\n'))
 }
 
 // The type of error that a line of a message names, if any.
