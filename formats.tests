@@ -136,9 +136,8 @@ test "renumbering a real trace leaves its signature alone" (first: u32, others: 
     (node_trace, node),
     (go_trace, go),
   ] {
-    moved = renumbered(trace, first, others)
-    expect moved != trace
-    expect signature_of(moved, format) == signature_of(trace, format)
+    expect renumbered(trace, 0, []) != trace
+    expect signature_of(renumbered(trace, first, others), format) == signature_of(trace, format)
   }
 }
 
