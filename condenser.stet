@@ -7,6 +7,8 @@ pub module
 must not panic
 must terminate
 
+part proofs/condenser
+
 import ./folding
 import ./formats
 import ./layout
@@ -118,6 +120,7 @@ pub fn condense(
     if fates[at] is none { pieces.shows(pieces.spread(kept)[at], entries[at]) }
   }
 
+  proof marks_show_frames(entries, outward, signature.marks_of(outward, format), format.order)
   prove pieces.fates_of(kept) == fates
   prove innermost_first(fates, format.order) == decided
   prove innermost_first(entries, format.order) == outward
@@ -143,17 +146,6 @@ spec fn is_shown(condensed: Condensed, entries: [layout.Entry], at: Int) -> Bool
 
 spec fn innermost_first<T: Exact>(items: [T], order: Order) -> [T] {
   if order == :innermost_first { items } else { items.reversed() }
-}
-
-proof fn in_view_when_turned(
-  site: layout.Site?,
-  entries: [layout.Entry],
-  decided: [folding.Fate],
-  order: Order,
-) {
-  require decided.size == entries.size,
-    folding.is_in_view(site, innermost_first(entries, order), decided)
-  claim folding.is_in_view(site, entries, innermost_first(decided, order))
 }
 
 // Turns a list from the order of the page to innermost first, or back.

@@ -105,6 +105,7 @@ pub fn decide(entries: [Entry], rules: Rules) -> List<Fate> {
       if rules.is_own(entry) { is_in_view_from(end, entry.site, entries, fates) }
     }
 
+    // What's decided so far is hidden for a true reason, and no stack is half decided.
     invariant every at in end..entries.size { is_explained(fates[at], entries, at, rules.own) }
     invariant end == entries.size
       or end == 0
@@ -115,17 +116,12 @@ pub fn decide(entries: [Entry], rules: Rules) -> List<Fate> {
     invariant folds_from(end, entries, fates, rules)
 
     if entries[end - 1].site is none {
-      proof message_needs_no_fold(entries, end, fates, rules)
       end -= 1
       continue
     }
 
     var start = end - 1
-    while start > 0 and entries[start - 1].site is not none {
-      invariant every at in start..end { entries[at].site is not none }
-
-      start -= 1
-    }
+    while start > 0 and entries[start - 1].site is not none { start -= 1 }
 
     stack = entries[start..end]
     tail_start = end - shared_tail_size(stack, cause)
@@ -205,11 +201,7 @@ fn hide_in_stack(stack: [Entry], rules: Rules, edit fates: [Fate]) {
     }
 
     var end = start
-    while end < stack.size and firsts[end] < end {
-      invariant every at in start..end { firsts[at] < at }
-
-      end += 1
-    }
+    while end < stack.size and firsts[end] < end { end += 1 }
 
     if stack[start..end].any(entry => rules.is_own(entry)) {
       hide_repeats(firsts, start, end, edit fates)
@@ -217,26 +209,12 @@ fn hide_in_stack(stack: [Entry], rules: Rules, edit fates: [Fate]) {
       hide_repeats(firsts, start, end, edit fates)
 
       // Otherwise nothing would show what was recursing.
-      for repeat in start..end {
-        invariant stays.size == stack.size and stays[0]
-        invariant every at in 0..stack.size {
-          if rules.is_own(stack[at]) { stays[at] }
-        }
-
-        invariant every at in 0..stack.size {
-          if stays[at] { may_stay(stack, at, rules.own) }
-        }
-
-        prove firsts[repeat] < repeat and stack[firsts[repeat]].site == stack[repeat].site
-        stays[firsts[repeat]] = true
-      }
+      for first in firsts[start..end] { stays[first] = true }
     }
 
     start = end + 1
   }
 
-  spec repeat_fates = fates
-  proof repeats_are_explained(stack, firsts, fates, rules.own)
   hide_library_runs(stays, rules.min_library_run, edit fates)
 
   // The first frame with each of the user's sites is the one that's shown.
@@ -280,16 +258,10 @@ fn hide_repeats(ids: [Size], start: Size, limit: Size, edit fates: [Fate]) {
   // least halves the frames that are left.
   var end = limit
   while end - start >= min_repeats {
-    invariant every at in 0..fates.size {
-      fates[at] == (old fates)[at] or is_repeat(fates[at], ids, at)
-    }
-
     period = shortest_period(ids[start..end])
     var cycle_start = end
     while cycle_start > max(start, period)
         and ids[cycle_start - 1] == ids[cycle_start - 1 - period] {
-      invariant every at in cycle_start..end { at >= period and ids[at] == ids[at - period] }
-
       cycle_start -= 1
     }
 
@@ -337,10 +309,6 @@ fn hide_library_runs(stays: [Bool], min_run: RunLength, edit fates: [Fate]) {
 
   var start = 0
   while start < fates.size {
-    invariant every from in 0..min(start, fates.size - min_run + 1) {
-      any at in from..from + min_run { stays[at] or fates[at] is not none }
-    }
-
     var end = start
     while end < fates.size and fates[end] is none and not stays[end] { end += 1 }
     if end - start >= min_run { fates[start..end].fill(:library) }

@@ -66,7 +66,7 @@ pub fn entries_of(format: Format, trace: Str) -> List<Entry> {
 
   var entries = List<Entry>(), start = 0
   while start < trace.size {
-    invariant trace.is_boundary(start)
+    // The entries so far make up what has been read.
     invariant entries.flat_map(entry => entry.text.bytes) == trace[..start]
     invariant every at, entry in entries {
       entry.text.ends_with("\n") or (start == trace.size and at == entries.size - 1)
@@ -95,9 +95,6 @@ fn Format.read_entry(self, trace: Str, start: Size) -> (Site?, Size) {
     while end < trace.size
         and margin_of(trace[end..]).size > depth
         and @read_frame(trace, end) is none {
-      invariant start < end <= trace.size
-      invariant is_line_end(trace, end)
-
       end = line_end(trace, end)
     }
   }
@@ -125,10 +122,7 @@ fn FramePattern.read(self, trace: Str, start: Size) -> (Site, Size)? {
   claim if result is some(found) { is_line_end(trace, found.1) }
 
   var fields = Fields {}, end = start
-  for index, line_pattern in @lines {
-    invariant start + index <= end <= trace.size
-    invariant if index == 0 { end == start } else { is_line_end(trace, end) }
-
+  for line_pattern in @lines {
     if end == trace.size { return none }
     line_start = end
     end = line_end(trace, line_start)

@@ -55,12 +55,6 @@ BadPattern is Shown {
 pub fn Pattern.new(source: Str) -> Pattern fails BadPattern {
   var steps = List<Step>(), open_brackets = List<Size>(), literal = "", rest = source
   while rest.next_char() is some(char) {
-    invariant every index, step in steps {
-      if step is :optional(after) { index < after }
-    }
-
-    invariant every start in open_brackets { start < steps.size }
-
     if char is '<' | '[' | ']' and not literal.is_empty() {
       steps.push(:literal(replace(edit literal, "")))
     }

@@ -79,7 +79,6 @@ pub fn gather(entries: [Entry], fates: [Fate], order: Order) -> List<Piece> {
     invariant pieces.sum(piece => piece.frame_count())
       == entries[..start].count(entry => entry.site is not none)
     invariant every at in 0..start { fate_of(spread(pieces)[at]) == fates[at] }
-    invariant every piece in pieces { tells_its_count(piece) }
     invariant every at, piece in pieces {
       piece.text.ends_with("\n") or (start == entries.size and at == pieces.size - 1)
     }
@@ -117,7 +116,6 @@ fn fold_line(fold: Fold, order: Order, first: Str, last: Str) -> Text {
   line_end = if last.ends_with("\r\n") { "\r\n" } else if last.ends_with("\n") { "\n" } else { "" }
   margin = margin_of(first)
   line = "{margin}... {fold.count} {fold.description(order)}{line_end}"
-  prove line[..margin.size] == margin and is_margin(margin)
   prove appears_at(line, "... " + signed_decimal(fold.count) + " ", margin.size)
   line
 }

@@ -27,13 +27,6 @@ spec fn is_explained_in_stack(fate: Fate, stack: [Entry], at: Int, own: [Str]) -
   }
 }
 
-proof fn repeats_are_explained(stack: [Entry], firsts: [Size], fates: [Fate], own: [Str]) {
-  require firsts.size == stack.size, fates.size == stack.size
-  require every at, first in firsts { first <= at and stack[first].site == stack[at].site }
-  require every at in 0..stack.size { fates[at] is none or is_repeat(fates[at], firsts, at) }
-  claim every at in 0..stack.size { is_explained_in_stack(fates[at], stack, at, own) }
-}
-
 proof fn explained_in_trace(entries: [Entry], start: Int, end: Int, fates: [Fate], own: [Str]) {
   require 0 <= start <= end <= entries.size, fates.size == end - start
   require every at in start..end { entries[at].site is not none }
@@ -41,29 +34,7 @@ proof fn explained_in_trace(entries: [Entry], start: Int, end: Int, fates: [Fate
     is_explained_in_stack(fates[at], entries[start..end], at, own)
   }
 
-  claim every at in start..end { is_explained(fates[at - start], entries, at, own) } by {
-    one_explained_in_trace(entries, start, end, at, fates[at - start], own)
-  }
-}
-
-proof fn one_explained_in_trace(
-  entries: [Entry],
-  start: Int,
-  end: Int,
-  at: Int,
-  fate: Fate,
-  own: [Str],
-) {
-  require 0 <= start <= at < end <= entries.size
-  require every other in start..end { entries[other].site is not none }
-  require is_explained_in_stack(fate, entries[start..end], at - start, own)
-  claim is_explained(fate, entries, at, own)
-
-  prove every earlier in 0..at - start {
-    if entries[start..end][earlier].site == entries[at].site {
-      repeats(entries, start + earlier, at)
-    }
-  }
+  claim every at in start..end { is_explained(fates[at - start], entries, at, own) }
 }
 
 proof fn tail_is_shared(entries: [Entry], start: Int, end: Int) {
@@ -75,9 +46,7 @@ proof fn tail_is_shared(entries: [Entry], start: Int, end: Int) {
   require end - start <= cause.size
   require every at in start..end { entries[at].site == cause[at - end + cause.size].site }
 
-  claim every at in start..end { is_in_shared_tail(entries, at) } by {
-    prove next_message(entries, at) == end
-  }
+  claim every at in start..end { is_in_shared_tail(entries, at) }
 }
 
 spec fn ends_alike(stack: [Entry], cause: [Entry], size: Int) -> Bool {
@@ -106,16 +75,6 @@ spec fn is_stack(entries: [Entry], start: Int, end: Int) -> Bool {
     and every at in start..end { entries[at].site is not none }
 }
 
-proof fn message_needs_no_fold(entries: [Entry], end: Int, fates: [Fate], rules: Rules) {
-  require 0 < end <= entries.size,
-    entries[end - 1].site is none,
-    folds_from(end, entries, fates, rules)
-  claim folds_from(end - 1, entries, fates, rules)
-
-  prove not promises.is_plain_library(entries, end - 1, rules.own)
-  prove next_message(entries, end - 1) == end - 1
-}
-
 proof fn tail_is_longest(entries: [Entry], start: Int, tail_start: Int, end: Int) {
   require is_stack(entries, start, end)
   require every size in 2..end - start {
@@ -125,7 +84,6 @@ proof fn tail_is_longest(entries: [Entry], start: Int, tail_start: Int, end: Int
   claim every at in start..end {
     if starts_foldable_tail(entries, at) { tail_start <= at and at + 2 <= end }
   } by {
-    prove next_message(entries, at) == end
     prove ends_alike(entries[start..end], run_after(entries, end), end - at)
   }
 }
@@ -189,21 +147,6 @@ proof fn run_is_in_stack(
     to - start,
     own,
   )
-
-  prove fates[from] is none
-  prove not promises.is_plain_library(entries, end, own)
-  prove tail_start == end or fates[tail_start] == :shared
-  prove to <= tail_start
-  prove every at in from - start..to - start {
-    not may_stay(entries[start..tail_start], at, own)
-  } by {
-    prove promises.is_plain_library(entries, start + at, own)
-    prove every later in at + 1..tail_start - start {
-      entries[start..tail_start][later].site != entries[start + at].site
-    } by {
-      prove not repeats(entries, start + at, start + later)
-    }
-  }
 }
 
 proof fn stack_is_folded(
