@@ -153,3 +153,26 @@ test "a Node frame is the user's even if its name has parentheses, or comes from
   expect condenser.condense(trace, node, ["/srv/other/"], 1).text
     == "Error\nat f (/lib/a.js:1:1)\n... 1 library frame\n"
 }
+
+// Users store signatures, so each way of printing a frame has to go on being read as it is today.
+test "the rarer ways of printing a frame are read" {
+  expect place_of("at a.B.c(Unknown Source)", java) == "a.B.c||"
+  expect place_of("at a.B.c({each("B.java", "B.kt")})", java) == "a.B.c|B|"
+  expect place_of("at a.B$$Proxy.c(<generated>)", java) == "a.B$$Proxy.c||"
+  expect place_of(`File "/srv/a.py", line 3`, python) == "|/srv/a.py|3"
+  expect place_of("at async Promise.all (index 2)", node) == "Promise.all||"
+  expect place_of("at eval (eval at f (file:///a.mjs:2:45), <anonymous>:1:6)", node)
+    == "eval|/a.mjs|1"
+  expect place_of("at adds (twice) (/a.js:10:26)", node) == "adds|twice) (/a.js|10"
+  expect place_of("created by main.run\n\t/a.go:9 +0x1a", go) == "main.run|/a.go|9"
+}
+
+test "an error's type may have underscores" {
+  expect layout.error_type(python, "_csv.Error: bad line") == "_csv.Error"
+  expect layout.error_type(python, "my_shop.NoStock") == "my_shop.NoStock"
+}
+
+test "calls from different columns of a line don't repeat each other" {
+  trace = "Error\nat f (/a.js:1:1)\nat f (/a.js:1:2)\nat f (/a.js:1:3)\nat f (/a.js:1:4)\n"
+  expect condenser.condense(trace, node, ["/a.js"]).text == trace
+}
