@@ -39,8 +39,9 @@ pub data Condensed {
   signature: Text?,   // 32 hexadecimal digits, or none if no frame was found.
 }
 
-// A frame is the user's own if its function or its file starts with one of the prefixes in `own`.
-// Fewer than `min_library_run` library frames in a row aren't folded.
+// A frame is the user's own if its function or its file starts with one of the prefixes in `own`,
+// or its file has one right after " (". Fewer than `min_library_run` library frames in a row aren't
+// folded.
 pub fn condense(
   trace: Str,
   format: Format,
@@ -71,9 +72,10 @@ pub fn condense(
   claim every piece in result.pieces { pieces.tells_its_count(piece) }
 
   claim every entry in original {
-    if entry.site is some(site)
-        and own.any(prefix => site.function.starts_with(prefix) or site.file.starts_with(prefix)) {
-      any at in 0..original.size { original[at].site == site and is_shown(result, original, at) }
+    if promises.is_own(entry, own) {
+      any at in 0..original.size {
+        original[at].site == entry.site and is_shown(result, original, at)
+      }
     }
   }
 
@@ -83,7 +85,7 @@ pub fn condense(
     if reasons[at] is some(reason) { promises.is_true(reason, frames, at, own) }
   }
 
-  // What should be folded is.
+  // Shared tails and long runs of library frames do get folded.
   claim every at in 0..frames.size {
     if promises.starts_foldable_tail(frames, at) {
       reasons[at] == :shared and reasons[at + 1] == :shared
