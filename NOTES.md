@@ -18,6 +18,7 @@
 3. A frame of my own code is hidden only when it repeats one that is shown.
 4. What is shown is what I passed in, in the same order, and each fold says truly what it hides.
 5. The signature stays the same when only line numbers change.
+6. No text that I pass in makes it panic or run forever.
 
 ## Other rules
 - Two frames repeat each other if their function, file, line and column are the same. Arguments and

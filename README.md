@@ -92,13 +92,40 @@ holes, optional parts and stretches of text. `Format` also takes:
 - `errors: ["<error>: <text>"]`, to put each error's type in the signature.
 
 ## What's proved
-For every trace, format and list of prefixes, of the `pieces` that `condense` returns:
-- The frames shown and the folded counts add up to the number of frames that were found.
-- Every message, and the frame where each error arose, is there word for word and in its place.
-- A frame of yours is hidden only if one with the same function, file, line and column is shown.
+For every trace, format and list of prefixes:
+- **Nothing is lost or moved.** The trace is cut at line ends into frames and messages, with nothing
+  left over. Each is either shown word for word and in its place, or is a frame that's counted in
+  the fold in its place. `text` is those pieces in order, and each starts a new line.
+- **The counts add up.** The frames shown and the folded counts come to `frame_count`, which is the
+  number of frames that were found. A fold's line begins with its count, after a margin and `...`.
+- **Every message is shown,** and so is the frame where each error arose.
+- **A frame of yours is hidden only** if one with the same function, file, line and column is shown.
+- **Each fold's `reason` is true.** A library fold has no frame of yours. Each frame of a cycle
+  repeats the one that many places further in, and each of a recursion repeats some frame further
+  in, with no message between them. A shared frame is part of a tail that the cause ends in too.
+- **A shared tail of two frames or more is folded,** apart from the frame where its error arose.
+- **`min_library_run` library frames in a row are never all shown,** unless an error arose in one of
+  them, or one comes up again further out with no message between.
+- **The signature ignores line numbers.** Two traces have the same one if they're read as the same
+  functions, files and types of error, in the same places. `own` and `min_library_run` don't change
+  it, and it's none just when no frame was found.
+- **`condense` and `Format` never panic, and always end,** given enough memory, and stack for 256
+  nested calls. So a program with `must not panic` and `must terminate` can call `condense`.
 
-The rest is only tested: telling frames from messages (with real traces from all four runtimes),
-what gets folded, each fold's reason and wording, joining the pieces into `text`, and the signature.
-Generated traces are checked by reading the short text back against the original.
+The claims are on `condense` and `entries_of`, and in proved.stet. promises.stet defines their terms.
 
-`condense` and `Format` are also proved never to panic, and always to end.
+## What's only tested
+- **Reading a trace:** which lines are frames, and their functions, files, lines and types of error.
+  The proofs start from that reading, so they don't show that a line number stays out of a file's
+  name. It's tested on real traces from the four runtimes, also renumbered, and on generated ones in
+  each format, whose short text and signature have to match exactly.
+- **That recursion is folded,** that a cycle is the shortest one, and that nothing more is folded
+  than NOTES.md says. Generated traces are compared with a plain model of those rules.
+- **The rest of a fold's line:** the words after its count, and which margin and line end it has.
+- **The signature's value,** and that different crashes get different ones. It's pinned for a real
+  trace in each format.
+- **Time.** test/large.stet condenses traces of 300,000 frames. A pattern of your own with dozens of
+  optional parts that match the same text can be very slow.
+
+slow/add.sh adds the package to a new program, which repeats some of the proofs. Run it after you
+change one.
