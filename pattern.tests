@@ -85,3 +85,11 @@ test "remembering failures loses no match" (parts: Parts, symbols: Symbols) {
   line = symbols.map(symbol => ["1", ":", "a"][Int(symbol)]).join("")
   expect (fields_of(source, line) is not none) == matches_slowly(parts, symbols)
 }
+
+test "optional parts that match the same text don't multiply the work" {
+  expect fields_of("[a]".repeat(60) + "<function>!", "a".repeat(30)) is none
+}
+
+test "a run of a name's characters isn't read again from each place in it" {
+  expect fields_of("<text><error>: <text>", "a".repeat(500_000)) is none
+}
