@@ -93,3 +93,19 @@ test "optional parts that match the same text don't multiply the work" {
 test "a run of a name's characters isn't read again from each place in it" {
   expect fields_of("<text><error>: <text>", "a".repeat(500_000)) is none
 }
+
+// Each of these can begin at many places in a line of ones.
+const overlapping: [Str] = [
+  "<text>", "<function>", "<number>", "<error>", "<arguments>", "1", "[1]", "[]", "[<number>:]",
+  "[<arguments>(]",
+]
+
+type Choice = Int where 0 <= it < overlapping.size
+type Choices = List<Choice> where it.size <= 3
+
+test "a near miss takes time by its length, whatever the pattern" (head: Choices, round: Choices) {
+  repeated = round.map(choice => overlapping[choice]).join("").repeat(12)
+  source = head.map(choice => overlapping[choice]).join("") + repeated + "!"
+  run = each("1", "a").repeat(50_000)
+  expect fields_of(source, "{run}:{run}") is none
+}
