@@ -124,8 +124,8 @@ The claims are on `condense` and `entries_of`, and in proved.stet. promises.stet
 - **The rest of a fold's line:** the words after its count, and which margin and line end it has.
 - **The signature's value,** and that different crashes get different ones. It's pinned for a real
   trace in each format.
-- **Time.** test/large.stet condenses traces of 300,000 frames. A pattern of your own with dozens of
-  optional parts that match the same text can be very slow.
+- **Time.** test/large.stet condenses traces of 300,000 frames, and generated patterns are tried on
+  long lines that nearly match.
 
 slow/add.sh adds the package to a new program, which repeats some of the proofs. Run it after you
 change one.

@@ -100,7 +100,7 @@ pub fn condense(
 
   // proved.stet shows from this that line numbers play no part.
   claim result.signature
-    == signature.of(signature.marks_of(turned(original, format.order), format), format.order)
+    == signature.of(signature.marks_of(turned(original, format.order)), format.order)
 
   entries = layout.entries_of(format, trace)
   outward = turned(entries, format.order)
@@ -122,7 +122,7 @@ pub fn condense(
     if fates[at] is none { pieces.shows(pieces.spread(kept)[at], entries[at]) }
   }
 
-  proof marks_show_frames(entries, outward, signature.marks_of(outward, format), format.order)
+  proof marks_show_frames(entries, outward, signature.marks_of(outward), format.order)
   prove pieces.fates_of(kept) == fates
   prove innermost_first(fates, format.order) == decided
   prove innermost_first(entries, format.order) == outward
@@ -130,7 +130,7 @@ pub fn condense(
     text: kept.map(piece => piece.text[..]).join(""),
     pieces: kept,
     frame_count: entries.count(entry => entry.site is not none),
-    signature: signature.of(signature.marks_of(outward, format), format.order),
+    signature: signature.of(signature.marks_of(outward), format.order),
   }
 }
 

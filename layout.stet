@@ -19,8 +19,8 @@ type FramePattern { lines: List<Pattern> } where lines.size >= 1
 pub data Site { function: Str, file: Str, line: Str, column: Str }
 
 // A frame, which has a site, or one line of anything else, which is called a message. The text has
-// its line ends.
-pub data Entry { text: Str, site: Site? }
+// its line ends. A message has an `error` if it names a type of error.
+pub data Entry { text: Str, site: Site?, error: Str? }
 
 // `frames` are tried in order, and one with line breaks describes a frame of several lines. With
 // `has_source_lines`, the lines that follow a frame and are indented further are part of it.
@@ -73,7 +73,13 @@ pub fn entries_of(format: Format, trace: Str) -> List<Entry> {
     }
 
     (site, end) = format.read_entry(trace, start)
-    entries.push(Entry { text: trace[start..end], site })
+    text = trace[start..end]
+    entries.push(Entry {
+      text,
+      site,
+      error: if site is none { error_type(format, text) } else { none },
+    })
+
     start = end
   }
 

@@ -103,25 +103,35 @@ pub fn Pattern.has(self, hole: Hole) -> Bool { @steps.has(:hole(hole)) }
 pub fn Pattern.read(self, line: Str, earlier: Fields = Fields {}) -> Fields? {
   from line, earlier
 
-  var search = Search {
-    line,
-    fields: earlier,
-    failed_from: List.filled(@steps.size, line.size + 1),
-  }
-
+  tried = List.filled_by(@steps.size / steps_per_word + 1, _ => List.filled(line.size + 1, u32(0)))
+  var search = Search { line, fields: earlier, tried }
   if search.matches(self, 0, 0) { search.fields } else { none }
 }
 
-// A hole of free text doesn't try again to end at or after its step's `failed_from`. Without that,
-// a long line that nearly matches would take its length to the power of the number of holes.
-type Search { line: Str, fields: Fields, failed_from: List<Int> }
-  claim every end in @failed_from { 0 <= end <= @line.size + 1 }
+const steps_per_word = 32
+
+// `tried` has a bit for each step at each place in the line. The first match ends the search, so a
+// step that's back at a place has already failed from there. Giving up then keeps the work in
+// proportion to the line's length, however many ways the pattern's parts can overlap.
+type Search { line: Str, fields: Fields, tried: List<List<u32>> }
+  claim every words in @tried { words.size == @line.size + 1 }
+
+// Notes that the step has reached this place, and says whether that's the first time.
+fn Search.visit(edit self, index: Size, at: Size) -> Bool {
+  proved require index / steps_per_word < @tried.size and at <= @line.size
+
+  bit = u32(1) << (index % steps_per_word)
+  edit word = @tried[index / steps_per_word][at]
+  is_first = word & bit == 0
+  word |= bit
+  is_first
+}
 
 // Says whether the steps from `index` on match the line from `at` on. Fields are filled only on the
 // way back from a match.
 fn Search.matches(edit self, pattern: Pattern, index: Size, at: Size) -> Bool {
-  proved require @failed_from.size == pattern.steps.size and @line.is_boundary(at)
-  claim @line == old @line and @failed_from.size == old @failed_from.size
+  proved require pattern.steps.size / steps_per_word < @tried.size and @line.is_boundary(at)
+  claim @line == old @line and @tried.size == old @tried.size
   decreases max(max_steps - index, 0)
 
   step = pattern.steps.get(index) else return at == @line.size
@@ -129,9 +139,11 @@ fn Search.matches(edit self, pattern: Pattern, index: Size, at: Size) -> Bool {
     :literal(text) => {
       @line.bytes[at..].starts_with(text) and @matches(pattern, index + 1, at + text.size)
     }
-    :optional(after) => @matches(pattern, index + 1, at) or @matches(pattern, after, at)
+    :optional(after) => {
+      @visit(index, at) and (@matches(pattern, index + 1, at) or @matches(pattern, after, at))
+    }
     :hole(hole) => {
-      (first_end, last_end) = @possible_ends(hole, index, at)
+      (first_end, last_end) = @untried_ends(hole, index, at) else return false
       for end in first_end..=last_end {
         if @line.is_boundary(end) and @matches(pattern, index + 1, end) {
           @fields.fill(hole, @line[at..end])
@@ -139,48 +151,45 @@ fn Search.matches(edit self, pattern: Pattern, index: Size, at: Size) -> Bool {
         }
       }
 
-      @failed_from[index] = min(@failed_from[index], first_end)
       false
     }
   }
 }
 
-const digits = ascii_set_where(c => c.is_digit())
 const name_starts = ascii_set_where(c => c.is_letter() or c is '_' | '$')
 const name_characters = ascii_set_where(c => c.is_letter() or c.is_digit() or c is '_' | '.' | '$')
-const parentheses = ascii_set("()")
 
-// Returns the first and last places where a hole that starts at `at` may end. Free text may end
-// anywhere, and the other holes take all that they can.
-fn Search.possible_ends(self, hole: Hole, index: Size, at: Size) -> (Int, Int) {
-  proved require index < @failed_from.size and at <= @line.size
+// Returns the first and last places where a hole that starts at `at` may end, and hasn't yet. Free
+// text may end anywhere, and the other holes take all that they can.
+fn Search.untried_ends(edit self, hole: Hole, index: Size, at: Size) -> (Int, Int)? {
+  proved require index / steps_per_word < @tried.size and at <= @line.size
 
-  match hole {
-    :function | :file => (at + 1, @failed_from[index] - 1)
-    :text => (at, @failed_from[index] - 1)
-    :line | :column | :number => @whole_run(at, digits)
-    // A name can't begin with a digit, or the hour in a log's "12:00:05" would pass for one.
-    :error if @line.get(at) is some(first) and name_starts.has(first) =>
-      @whole_run(at, name_characters)
-    :error => (at + 1, at)
-    :arguments => {
-      end = if @line.bytes[at..].find_in(parentheses) is some(size) {
-        at + size
-      } else {
-        @line.size
-      }
-
-      (end, end)
-    }
+  if hole is :function | :file | :text {
+    first_end = if hole == :text { at } else { at + 1 }
+    var end = first_end
+    while end <= @line.size and @visit(index, end) { end += 1 }
+    return (first_end, end - 1)
   }
+
+  // A name can't begin with a digit, or the hour in a log's "12:00:05" would pass for one.
+  if hole == :error and not name_starts.has(try @line.get(at)) { return none }
+
+  var end = at
+  while end < @line.size and takes(hole, @line[end]) {
+    if not @visit(index, end) { return none }
+    end += 1
+  }
+
+  if end > at or hole == :arguments { (end, end) } else { none }
 }
 
-// The range is empty if no character of the set is at `at`.
-fn Search.whole_run(self, at: Size, set: AsciiSet) -> (Int, Int) {
-  proved require at <= @line.size
-
-  end = @line.bytes.skip(at, set)
-  (max(end, at + 1), end)
+fn takes(hole: Hole, byte: u8) -> Bool {
+  match hole {
+    :line | :column | :number => byte.is_digit()
+    :error => name_characters.has(byte)
+    :arguments => byte is not '(' | ')'
+    :function | :file | :text => true
+  }
 }
 
 fn Fields.fill(edit self, hole: Hole, text: Str) {

@@ -55,35 +55,68 @@ test "a long line that nearly matches is refused quickly" {
   expect fields_of("<text> <function> <file> <text>!", "a ".repeat(20_000)) is none
 }
 
-type Part = free_text | digit_run | colon | optional_colon
-type Symbol = one | colon | letter
+table Part       | source: Str {
+  free_text      | "<text>"
+  function       | "<function>"
+  digit_run      | "<line>"
+  name_run       | "<error>"
+  arguments      | "<arguments>"
+  colon          | ":"
+  optional_colon | "[:]"
+  optional_one   | "[1]"
+}
 
-// Tries every way to match, and remembers nothing.
-fn matches_slowly(parts: [Part], line: [Symbol]) -> Bool {
-  [part, ..] = parts else return line.is_empty()
-  run = line.find_where(symbol => symbol != :one) else line.size
-  for size in 0..=line.size {
-    is_colon = size == 1 and line[0] == :colon
-    fits = match part {
-      :free_text => true
-      :digit_run => size > 0 and size == run
-      :colon => is_colon
-      :optional_colon => is_colon or size == 0
+type Symbol = one | colon | letter | parenthesis
+
+// The sizes that a part may have at the start of the line, in the order that they're preferred.
+fn sizes_of(part: Part, line: Str) -> List<Int> {
+  digits = line.bytes.skip(0, "1")
+  match part {
+    :free_text => List.filled_by(line.size + 1, size => size)
+    :function => List.filled_by(line.size, size => size + 1)
+    :digit_run if digits > 0 => [digits]
+    :name_run if line.starts_with("a") => [line.bytes.skip(0, ascii_set("a1"))]
+    :arguments => [line.bytes.find_or_end('(')]
+    :colon if line.starts_with(":") => [1]
+    :optional_colon if line.starts_with(":") => [1, 0]
+    :optional_one if digits > 0 => [1, 0]
+    :optional_colon | :optional_one => [0]
+    :digit_run | :name_run | :colon => []
+  }
+}
+
+// Tries every way to match, and remembers nothing. Returns what the first <function> matched.
+fn match_slowly(parts: [Part], line: Str) -> Text? {
+  [part, ..] = parts else return if line.is_empty() { "" } else { none }
+  for size in sizes_of(part, line) {
+    if match_slowly(parts[1..], line[size..]) is some(later) {
+      return if part == :function { "{line[..size]}" } else { later }
     }
-
-    if fits and matches_slowly(parts[1..], line[size..]) { return true }
   }
 
-  false
+  none
 }
 
 type Parts = List<Part> where it.size <= 6
 type Symbols = List<Symbol> where it.size <= 8
 
+fn check_match(parts: [Part], symbols: [Symbol]) {
+  source = parts.map(part => part.source).join("")
+  line = symbols.map(symbol => ["1", ":", "a", "("][Int(symbol)]).join("")
+  expect fields_of(source, line).map(fields => "{fields.function}") == match_slowly(parts, line)
+}
+
 test "remembering failures loses no match" (parts: Parts, symbols: Symbols) {
-  source = parts.map(part => ["<text>", "<line>", ":", "[:]"][Int(part)]).join("")
-  line = symbols.map(symbol => ["1", ":", "a"][Int(symbol)]).join("")
-  expect (fields_of(source, line) is not none) == matches_slowly(parts, symbols)
+  check_match(parts, symbols)
+}
+
+test "every pattern of three parts reads every short line as trying all ways does" {
+  parts = [each(Part.all), each(Part.all), each(Part.all)]
+  for size in 0..=4 {
+    for code in 0..1 << (2 * size) {
+      check_match(parts, List.filled_by(size, at => Symbol.all[(code >> (2 * at)) & 3]))
+    }
+  }
 }
 
 test "optional parts that match the same text don't multiply the work" {

@@ -1,7 +1,7 @@
 // The rules that compare two calls.
 
 import ./condenser { Format, RunLength, condense }
-import ./layout { Entry, entries_of, error_type }
+import ./layout { Entry, entries_of }
 
 // Two traces have one signature if they're read as the same functions, files and types of error,
 // whatever their line numbers and columns, and whatever gets folded.
@@ -18,18 +18,18 @@ pub proof fn line_numbers_are_ignored(
   spec others = entries_of(format, other_trace)
 
   require entries.size == others.size
-  require every at in 0..entries.size { names_the_same(entries[at], others[at], format) }
+  require every at in 0..entries.size { names_the_same(entries[at], others[at]) }
 
   claim condense(trace, format, own, run).signature
     == condense(other_trace, format, other_own, other_run).signature
 }
 
-spec fn names_the_same(entry: Entry, other: Entry, format: Format) -> Bool {
+spec fn names_the_same(entry: Entry, other: Entry) -> Bool {
   if entry.site is some(site) {
     other.site is some(other_site)
       and site.function == other_site.function
       and site.file == other_site.file
   } else {
-    other.site is none and error_type(format, entry.text) == error_type(format, other.text)
+    other.site is none and entry.error == other.error
   }
 }

@@ -4,24 +4,24 @@
 
 import codec
 import sha256 { Sha256 }
-import ./layout { Entry, Format, Order }
+import ./layout { Entry, Order }
 
 const signature_bytes = 16
 
 // All that the signature is told of an entry. A line number has no place to go.
 pub type Mark = frame(Str, Str) | error(Str) | other
 
-pub fn marks_of(entries: [Entry], format: Format) -> List<Mark> {
+pub fn marks_of(entries: [Entry]) -> List<Mark> {
   from entries
 
-  entries.map(entry => mark_of(entry, format))
+  entries.map(entry => mark_of(entry))
 }
 
-fn mark_of(entry: Entry, format: Format) -> Mark {
+fn mark_of(entry: Entry) -> Mark {
   from entry
 
   if entry.site is some(site) { return :frame(site.function, site.file) }
-  if layout.error_type(format, entry.text) is some(name) { :error(name) } else { :other }
+  if entry.error is some(name) { :error(name) } else { :other }
 }
 
 // Hashes each error's type, and the distinct functions and files of its frames. The marks run from

@@ -1,4 +1,4 @@
-import ./condenser { Order }
+import ./condenser { Format, Order }
 
 // Semicolons stand for line breaks.
 fn sign(lines: Str, order: Order = :innermost_first) -> Text? {
