@@ -50,9 +50,10 @@ or two, and about 300 MB.
 | `... 7 frames shared with the trace below` | `:shared` | Outermost frames that the error's cause also has. |
 
 ## Your own code
-A frame is yours if its function or its file starts with one of the prefixes in `own`. So is
-one whose file has a prefix right after ` (`, since that's where Node's path ends up when a
-function's name has parentheses.
+A frame is yours if its function or its file starts with one of the prefixes in `own`. Write a
+folder as it's named: Node's paths are also looked for with a URL's escapes undone, and after each
+`(` where a name or a folder has parentheses. On Windows, give both `C:\shop\` and `/C:/shop/`, since
+that's how an ES module's URL spells it.
 
 | Format | A typical prefix | Leave out of the prefix |
 |-|-|-|

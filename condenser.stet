@@ -40,8 +40,8 @@ pub data Condensed {
 }
 
 // A frame is the user's own if its function or its file starts with one of the prefixes in `own`,
-// or its file has one right after " (". Fewer than `min_library_run` library frames in a row aren't
-// folded.
+// or the path that Node prints in parentheses or as a URL does. Fewer than `min_library_run`
+// library frames in a row aren't folded.
 pub fn condense(
   trace: Str,
   format: Format,
@@ -111,7 +111,7 @@ pub fn condense(
 
   // Without these two steps the search is too long for a user's `stet add` to repeat.
   prove every at in 0..entries.size {
-    if rules.is_own(entries[at]) { folding.is_in_view(entries[at].site, entries, fates) }
+    if promises.is_own(entries[at], own) { folding.is_in_view(entries[at].site, entries, fates) }
   } by {
     prove entries[at]
       == outward[if format.order == :innermost_first { at } else { entries.size - 1 - at }]

@@ -35,15 +35,22 @@ pub fn Rules.is_own(self, entry: Entry) -> Bool {
 
   site = entry.site else return false
   @own.any(prefix => site.function.starts_with(prefix) or site.file.starts_with(prefix))
-    or holds_own_path(site.file, @own)
+    or holds_own_path(site, @own)
 }
 
-// Node prints `name (path)`. If the name has a " (" too, as a nested eval's does, the rest of it is
-// read as the start of the file. Reading it otherwise would change signatures that users store.
-fn holds_own_path(file: Str, own: [Str]) -> Bool {
-  file.has('(') and file.split_text(" (")[1..].any(path => {
-    own.any(prefix => path.trim_prefix("file://").starts_with(prefix))
-  })
+// Node prints `name (path)`, and either may have a " (" of its own, so the two can be parted at the
+// wrong one. Reading them otherwise would change signatures that users store. An ES module's path
+// is a URL, with escapes.
+fn holds_own_path(site: Site, own: [Str]) -> Bool {
+  if not (site.function.has('(') or site.file.has('(') or site.file.has('%')) { return false }
+
+  place = "{site.function} ({site.file}"
+  opens_with_any(place, own) or opens_with_any(place.percent_decode_lenient(), own)
+}
+
+// Says whether one of the prefixes comes right after an opening parenthesis.
+fn opens_with_any(place: [u8], prefixes: [Str]) -> Bool {
+  prefixes.any(prefix => place.contains("({prefix}") or place.contains("(file://{prefix}"))
 }
 
 // A message, or the frame where an error arose.
@@ -84,7 +91,7 @@ pub fn decide(entries: [Entry], rules: Rules) -> List<Fate> {
   }
 
   claim every entry in entries {
-    if rules.is_own(entry) { is_in_view(entry.site, entries, result) }
+    if promises.is_own(entry, rules.own) { is_in_view(entry.site, entries, result) }
   }
 
   claim every at in 0..entries.size { is_explained(result[at], entries, at, rules.own) }
@@ -98,11 +105,13 @@ pub fn decide(entries: [Entry], rules: Rules) -> List<Fate> {
 
     // Causes are decided first, so a shared frame of the user's already has its copy in view.
     invariant every at in end..entries.size {
-      if rules.is_own(entries[at]) { is_in_view_from(end, entries[at].site, entries, fates) }
+      if promises.is_own(entries[at], rules.own) {
+        is_in_view_from(end, entries[at].site, entries, fates)
+      }
     }
 
     invariant every entry in cause {
-      if rules.is_own(entry) { is_in_view_from(end, entry.site, entries, fates) }
+      if promises.is_own(entry, rules.own) { is_in_view_from(end, entry.site, entries, fates) }
     }
 
     // What's decided so far is hidden for a true reason, and no stack is half decided.
@@ -168,7 +177,7 @@ fn hide_in_stack(stack: [Entry], rules: Rules, edit fates: [Fate]) {
   proved require every fate in fates { fate is none }
   claim fates[0] is none
   claim every entry in stack {
-    if rules.is_own(entry) { is_in_view(entry.site, stack, fates) }
+    if promises.is_own(entry, rules.own) { is_in_view(entry.site, stack, fates) }
   }
 
   claim every at in 0..stack.size { is_explained_in_stack(fates[at], stack, at, rules.own) }
@@ -187,7 +196,7 @@ fn hide_in_stack(stack: [Entry], rules: Rules, edit fates: [Fate]) {
   while start < stack.size {
     invariant start >= 1 and stays.size == stack.size and stays[0]
     invariant every at in 0..stack.size {
-      if rules.is_own(stack[at]) { stays[at] }
+      if promises.is_own(stack[at], rules.own) { stays[at] }
     }
 
     invariant every at in 0..stack.size {
@@ -219,7 +228,7 @@ fn hide_in_stack(stack: [Entry], rules: Rules, edit fates: [Fate]) {
 
   // The first frame with each of the user's sites is the one that's shown.
   prove every at in 0..stack.size {
-    if rules.is_own(stack[at]) {
+    if promises.is_own(stack[at], rules.own) {
       fates[firsts[at]] is none and stack[firsts[at]].site == stack[at].site
     }
   }

@@ -4,19 +4,22 @@
 // The entries run from the innermost frame outward. A run is frames with no message between them.
 
 import ./folding { Fate, Reason }
-import ./layout { Entry }
+import ./layout { Entry, Site }
 
 pub spec fn is_own(entry: Entry, own: [Str]) -> Bool {
   site = entry.site else return false
   own.any(prefix => site.function.starts_with(prefix) or site.file.starts_with(prefix))
-    or holds_own_path(site.file, own)
+    or holds_own_path(site, own)
 }
 
-spec fn holds_own_path(file: [u8], own: [Str]) -> Bool {
-  parts = file.text_parts(" (")
-  file.has('(') and any at in 1..parts.size {
-    own.any(prefix => (parts[at].strip_prefix("file://") else parts[at]).starts_with(prefix))
-  }
+spec fn holds_own_path(site: Site, own: [Str]) -> Bool {
+  place = site.function.bytes + " (" + site.file.bytes
+  (site.function.has('(') or site.file.has('(') or site.file.has('%'))
+    and (has_path(place, own) or has_path(place.percent_decoded_leniently(false), own))
+}
+
+spec fn has_path(place: [u8], own: [Str]) -> Bool {
+  own.any(prefix => place.contains("(" + prefix.bytes) or place.contains("(file://" + prefix.bytes))
 }
 
 // The reason is a true one for hiding the frame at `at`.
