@@ -193,3 +193,17 @@ test "a Node frame is the user's however its path is spelled" {
   trace = "Error\nat f (/lib/a.js:1:1)\n{frame}\n"
   expect condenser.condense(trace, node, [own], 1).text == trace
 }
+
+// Node 22 printed these, for functions that `new Function` made on lines 1, 2 and 3.
+test "functions that were made in different places don't repeat each other" {
+  evals =
+    [3, 2, 1].map(line => "at eval (eval at <anonymous> (/srv/a.js:{line}:14), <anonymous>:3:8)")
+  trace = "Error\n{evals.join("\n")}"
+  expect condenser.condense(trace, node, ["/srv/"]).text == trace
+}
+
+test "different lambdas of a class don't repeat each other" {
+  lambdas = [30, 31, 32].map(id => "at a.B$$Lambda${id}/0x00007fc17c0{id}a08.run(Unknown Source)")
+  trace = "Error\n{lambdas.join("\n")}"
+  expect condenser.condense(trace, java, ["a."]).text == trace
+}
