@@ -36,3 +36,30 @@ test "a Node frame is the user's just if it's in their folder" (name: OddText, f
 
   check_owner("at {each("", "async ", "new ")}{frame}", condenser.node, prefix)
 }
+
+// Each # is a digit that says which code ran. Loaders, arguments and offsets don't, so have none.
+const frames_of_code: [(Format, Str)] = [
+  (condenser.java, "at a#.B#.c#(B#.java:#)"),
+  (condenser.java, "at a#.B#.c#(Native Method)"),
+  (condenser.java, "at a#.B#.c#(Unknown Source)"),
+  (condenser.java, "at a#.B#.c#(B#.kt)"),
+  (condenser.java, "at a#.B#$$Lambda$#/0x#.run#(Unknown Source)"),
+  (condenser.java, "at a#.B#$$Lambda/0x#.run#(Unknown Source)"),
+  (condenser.python, `File "/a#.py", line #, in f#`),
+  (condenser.node, "at f# (/a#.js:#:#)"),
+  (condenser.node, "at /a#.js:#:#"),
+  (condenser.node, "at f# (eval at g# (/a#.js:#:#), <anonymous>:#:#)"),
+  (condenser.node, "at f# (eval at g# (eval at h# (/a#.js:#:#)), <anonymous>:#:#)"),
+  (condenser.go, "a#.f#(...)\n\t/a#.go:#"),
+]
+
+test "frames that differ anywhere in the code that they name aren't repeats, and others are" {
+  (format, frame) = each(frames_of_code)
+  at = each(0..frame.size)
+  if frame[at] != '#' { return }
+
+  changed = [2, 3, 4].map(digit => "{frame[..at]}{digit}{frame[at + 1..]}\n".replace("#", "1"))
+  expect condense(changed.join(""), format, [""]).pieces.map(piece => piece.kind)
+    == [:frame, :frame, :frame]
+  expect condense(changed[0].repeat(3), format, [""]).pieces.size == 2
+}
