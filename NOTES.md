@@ -21,8 +21,8 @@
 6. No text that I pass in makes it panic or run forever.
 
 ## Other rules
-- Two frames repeat each other if their function, file, line and column are the same. Arguments and
-  addresses may differ.
+- Two frames repeat each other if their function, file, line and column are the same, and so is the
+  Java lambda or the origin of the Node eval. Arguments, offsets and class loaders may differ.
 - Any line that isn't a frame, even a blank one, ends a run of frames. Each run keeps its innermost
   frame, and no fold crosses such a line.
 - A run's cause is the next run: the one below if the innermost frame comes first, and otherwise the

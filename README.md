@@ -78,6 +78,7 @@ patterns narrow: a line of a message that matches one counts as a frame.
 |-|-|
 | `<function>`, `<file>` | As little text as lets the rest match, but some. A frame's pattern needs one of these. |
 | `<line>`, `<column>` | Digits. They tell frames apart, but stay out of the signature. |
+| `<detail>` | Any text or none. It tells frames apart, but stays out of the signature. Two in a line also take in what's between them. |
 | `<text>` | Any text or none, which is ignored. |
 | `<number>` | Digits that are ignored, such as a frame's position. |
 | `<arguments>` | All the text up to the next parenthesis, which is ignored. |
@@ -85,6 +86,8 @@ patterns narrow: a line of a message that matches one counts as a frame.
 | `[…]` | An optional part. |
 | `\[`, `\]`, `\<`, `\\` | That character. Write such a pattern in backticks. |
 | A line break | The frame's next line, as in Go. |
+
+If any other hole is filled twice in a frame, only one of its texts is kept.
 
 `Format` fails with a `BadPattern` that says what's wrong. A line of a pattern may have up to 256
 holes, optional parts and stretches of text. `Format` also takes:
@@ -100,7 +103,8 @@ For every trace, format and list of prefixes:
 - **The counts add up.** The frames shown and the folded counts come to `frame_count`, which is the
   number of frames that were found. A fold's line begins with its count, after a margin and `...`.
 - **Every message is shown,** and so is the frame where each error arose.
-- **A frame of yours is hidden only** if one with the same function, file, line and column is shown.
+- **A frame of yours is hidden only** if one with the same function, file, line, column and detail
+  is shown.
 - **Each fold's `reason` is true.** A library fold has no frame of yours. Each frame of a cycle
   repeats the one that many places further in, and each of a recursion repeats some frame further
   in, with no message between them. A shared frame is part of a tail that the cause ends in too.

@@ -39,12 +39,13 @@ pub fn Rules.is_own(self, entry: Entry) -> Bool {
 }
 
 // Node prints `name (path)`, and either may have a " (" of its own, so the two can be parted at the
-// wrong one. Reading them otherwise would change signatures that users store. An ES module's path
-// is a URL, with escapes.
+// wrong one. Reading them otherwise would change signatures that users store. An eval's origin is
+// in the detail, and an ES module's path is a URL, with escapes.
 fn holds_own_path(site: Site, own: [Str]) -> Bool {
-  if not (site.function.has('(') or site.file.has('(') or site.file.has('%')) { return false }
+  Site { function, file, detail, .. } = site
+  if not (function.has('(') or file.has('(') or detail.has('(') or file.has('%')) { return false }
 
-  place = "{site.function} ({site.file}"
+  place = "{function} ({file}\n{detail}"
   opens_with_any(place, own) or opens_with_any(place.percent_decode_lenient(), own)
 }
 

@@ -11,7 +11,7 @@ const java_end = `[ [~]\[<text>\]]`
 
 pub const java = Format(
   [
-    java_start + "$$Lambda<text>(Unknown Source)" + java_end,  // These have an address in them.
+    java_start + "$$Lambda<detail>(Unknown Source)" + java_end,  // These have an address in them.
     java_start + "(<file>:<line>)" + java_end,
     java_start + "(Native Method)" + java_end,
     java_start + "(Unknown Source)" + java_end,
@@ -36,7 +36,7 @@ const node_end = `[ {][,]`
 pub const node = Format(
   [
     node_start
-      + "<function> (eval at <text> ([file://]<file>:<number>:<number>)<text>:<line>:<column>)"
+      + "<function> (eval at <detail> ([file://]<file>:<number>:<number>)<detail>:<line>:<column>)"
       + node_end,
     node_start + "<function> ([file://]<file>:<line>:<column>)" + node_end,
     node_start + `<function> (\<anonymous>)` + node_end,

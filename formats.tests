@@ -177,12 +177,13 @@ test "calls from different columns of a line don't repeat each other" {
   expect condenser.condense(trace, node, ["/a.js"]).text == trace
 }
 
-// Node 22 printed these, for files in "/srv/my shöp" and "/srv/app (old)".
+// This is how Node 22 prints them.
 test "a Node frame is the user's however its path is spelled" {
   (own, frame) = each(
     ("/srv/my shöp/", "at b (file:///srv/my%20sh%C3%B6p/a.mjs:2:14)"),
     ("/srv/my shöp/", "at file:///srv/my%20sh%C3%B6p/a.mjs:4:1"),
     ("/srv/app (old)/", "at adds (twice) (/srv/app (old)/a.js:1:32)"),
+    ("/srv/", "at eval (eval at f (eval at g (a:1:1) (/srv/a.js:3:1)), <anonymous>:1:1)"),
     ("/srv/app (old)/", "at async (/srv/app (old)/a.js:2:20)"),
     (
       "/srv/app (old)/",

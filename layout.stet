@@ -16,7 +16,7 @@ pub type Format {
 type FramePattern { lines: List<Pattern> } where lines.size >= 1
 
 // Two frames repeat each other if their sites are equal.
-pub data Site { function: Str, file: Str, line: Str, column: Str }
+pub data Site { function: Str, file: Str, line: Str, column: Str, detail: Str }
 
 // A frame, which has a site, or one line of anything else, which is called a message. The text has
 // its line ends. A message has an `error` if it names a type of error.
@@ -135,8 +135,8 @@ fn FramePattern.read(self, trace: Str, start: Size) -> (Site, Size)? {
     fields = try line_pattern.read(content_of(trace[line_start..end]), fields)
   }
 
-  Fields { function, file, line, column, .. } = fields
-  (Site { function, file, line, column }, end)
+  Fields { function, file, line, column, detail, .. } = fields
+  (Site { function, file, line, column, detail }, end)
 }
 
 // Where the line that begins at `start` ends, after its line break if it has one.

@@ -9,10 +9,11 @@ pub data Fields {
   file: Str = "",
   line: Str = "",
   column: Str = "",
+  detail: Str = "",
   error: Str = "",
 }
 
-pub type Hole = function | file | line | column | error | text | number | arguments
+pub type Hole = function | file | line | column | detail | error | text | number | arguments
 
 // Matching goes one call deeper for each step, so this is what keeps it within the stack.
 const max_steps = 256
@@ -113,8 +114,9 @@ const steps_per_word = 32
 // `tried` has a bit for each step at each place in the line. The first match ends the search, so a
 // step that's back at a place has already failed from there. Giving up then keeps the work in
 // proportion to the line's length, however many ways the pattern's parts can overlap.
-type Search { line: Str, fields: Fields, tried: List<List<u32>> }
+type Search { line: Str, fields: Fields, tried: List<List<u32>>, detail_end: Size = 0 }
   claim every words in @tried { words.size == @line.size + 1 }
+  claim @line.is_boundary(@detail_end)
 
 // Notes that the step has reached this place, and says whether that's the first time.
 fn Search.visit(edit self, index: Size, at: Size) -> Bool {
@@ -146,7 +148,9 @@ fn Search.matches(edit self, pattern: Pattern, index: Size, at: Size) -> Bool {
       (first_end, last_end) = @untried_ends(hole, index, at) else return false
       for end in first_end..=last_end {
         if @line.is_boundary(end) and @matches(pattern, index + 1, end) {
-          @fields.fill(hole, @line[at..end])
+          // Two details in a line make one, with all that's between them.
+          if hole == :detail { @detail_end = max(@detail_end, end) }
+          @fields.fill(hole, @line[at..if hole == :detail { @detail_end } else { end }])
           return true
         }
       }
@@ -164,8 +168,8 @@ const name_characters = ascii_set_where(c => c.is_letter() or c.is_digit() or c 
 fn Search.untried_ends(edit self, hole: Hole, index: Size, at: Size) -> (Int, Int)? {
   proved require index / steps_per_word < @tried.size and at <= @line.size
 
-  if hole is :function | :file | :text {
-    first_end = if hole == :text { at } else { at + 1 }
+  if hole is :function | :file | :detail | :text {
+    first_end = if hole is :function | :file { at + 1 } else { at }
     var end = first_end
     while end <= @line.size and @visit(index, end) { end += 1 }
     return (first_end, end - 1)
@@ -188,7 +192,7 @@ fn takes(hole: Hole, byte: u8) -> Bool {
     :line | :column | :number => byte.is_digit()
     :error => name_characters.has(byte)
     :arguments => byte is not '(' | ')'
-    :function | :file | :text => true
+    :function | :file | :detail | :text => true
   }
 }
 
@@ -200,6 +204,7 @@ fn Fields.fill(edit self, hole: Hole, text: Str) {
     :file => @file = text
     :line => @line = text
     :column => @column = text
+    :detail => @detail = text
     :error => @error = text
     :text | :number | :arguments => {}
   }

@@ -28,6 +28,11 @@ test "an optional part is taken if it can be" {
   expect fields_of(source, "a:1:b") == Fields { file: "a:1:b" }
 }
 
+test "two details make one, with what's between them" {
+  expect fields_of("<file> <detail>", "a b c") == Fields { file: "a", detail: "b c" }
+  expect fields_of("(<detail>:<line>:<detail>)", "(a:1:b)") == Fields { line: "1", detail: "a:1:b" }
+}
+
 test "a backslash makes a character stand for itself" {
   expect fields_of(`\[\<<function>>\]\\`, `[<f>]\`) == Fields { function: "f" }
 }

@@ -13,8 +13,8 @@ pub spec fn is_own(entry: Entry, own: [Str]) -> Bool {
 }
 
 spec fn holds_own_path(site: Site, own: [Str]) -> Bool {
-  place = site.function.bytes + " (" + site.file.bytes
-  (site.function.has('(') or site.file.has('(') or site.file.has('%'))
+  place = site.function.bytes + " (" + site.file.bytes + "\n" + site.detail.bytes
+  (site.function.has('(') or site.file.has('(') or site.detail.has('(') or site.file.has('%'))
     and (has_path(place, own) or has_path(place.percent_decoded_leniently(false), own))
 }
 
