@@ -208,3 +208,14 @@ test "different lambdas of a class don't repeat each other" {
   trace = "Error\n{lambdas.join("\n")}"
   expect condenser.condense(trace, java, ["a."]).text == trace
 }
+
+// Java 17 printed these, for a class loader that's named after its jar, and for a hidden class.
+test "a Java frame is the user's whatever is around its class's name" {
+  frame = each(
+    "at /opt/plugins/shop-1.2.jar//com.acme.Shop.b(Shop.java:4)",
+    "at com.acme.Rule/0x00007f2d74000400.b(Rule.java:4)",
+  )
+
+  trace = "Error\nat a.B.c(B.java:1)\n{frame}\n"
+  expect condenser.condense(trace, java, ["com.acme."], 1).text == trace
+}
