@@ -37,6 +37,27 @@ test "a Node frame is the user's just if it's in their folder" (name: OddText, f
   check_owner("at {each("", "async ", "new ")}{frame}", condenser.node, prefix)
 }
 
+test "a Java frame's owner and signature don't depend on where its class was loaded" (
+  loader: OddText,
+  address: u32,
+) {
+  start = each("", "shop@1.0/", "{text_of(loader)}//", "{text_of(loader)}/shop@1.0/")
+  call = each(
+    "com.acme.Shop.b(Shop.java:4)",
+    "com.acme.Shop.b(Native Method)",
+    "com.acme.Shop/0x#.b(Shop.java:4)",
+    "com.acme.Shop/0x#.b(Shop.java)",
+    "com.acme.Shop/0x#.b(Unknown Source)",
+    "com.acme.Shop$$Lambda$30/0x#.run(Unknown Source)",
+  )
+
+  jar = each("", " ~[shop.jar!/lib/a.jar:1]")
+  frame = "at {start}{call.replace("#", Int(address).hex(16))}{jar}"
+  check_owner(frame, condenser.java, "com.acme.")
+  expect condense(frame, condenser.java, []).signature
+    == condense("at {call.replace("#", 1.hex(16))}", condenser.java, []).signature
+}
+
 // Each # is a digit that says which code ran. Loaders, arguments and offsets don't, so have none.
 const frames_of_code: [(Format, Str)] = [
   (condenser.java, "at a#.B#.c#(B#.java:#)"),
@@ -45,6 +66,7 @@ const frames_of_code: [(Format, Str)] = [
   (condenser.java, "at a#.B#.c#(B#.kt)"),
   (condenser.java, "at a#.B#$$Lambda$#/0x#.run#(Unknown Source)"),
   (condenser.java, "at a#.B#$$Lambda/0x#.run#(Unknown Source)"),
+  (condenser.java, "at a#.B#/0x0000#.c#(B#.java:#)"),
   (condenser.python, `File "/a#.py", line #, in f#`),
   (condenser.node, "at f# (/a#.js:#:#)"),
   (condenser.node, "at /a#.js:#:#"),
