@@ -8,7 +8,8 @@
   frames" is the number that the trace lists.
 - **What else does the signature ignore?** The spec names only line numbers. It also ignores the
   wording of messages, which holds ids and often line numbers, and how deep a recursion went.
-- **May a signature change to mend a misreading?** Taken as no. In a Node frame such as
+- **May a signature change to mend a misreading?** Only where it held something that's no function,
+  file or type of error, such as an address or part of a class loader's name. In a Node frame such as
   `at adds (twice) (/srv/a.js:1:2)`, or a nested eval's, the end of the name is read as part of the
   file. That reading is kept for the signature's sake, and the user's prefixes look past it.
 
@@ -42,4 +43,5 @@
 - The signature counts each function and file once for each error, library frames included. So names
   that a runtime makes up, such as `$Proxy42`, change it, and so does a stack overflow that strikes
   at another point of its cycle.
-- A signature stays the same from one release to the next, since users store them.
+- A signature stays the same from one release to the next, since users store them. The one
+  exception is in the open questions.

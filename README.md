@@ -80,6 +80,7 @@ patterns narrow: a line of a message that matches one counts as a frame.
 | `<line>`, `<column>` | Digits. They tell frames apart, but stay out of the signature. |
 | `<detail>` | Any text or none. It tells frames apart, but stays out of the signature. Two in a line also take in what's between them. |
 | `<text>` | Any text or none, which is ignored. |
+| `<longest_text>` | The same, but as much as lets the rest match, as in `[<longest_text>/]<function>`. |
 | `<number>` | Digits that are ignored, such as a frame's position. |
 | `<arguments>` | All the text up to the next parenthesis, which is ignored. |
 | `<error>` | An error's type, such as `java.io.IOException`. It's for `errors`. |

@@ -5,22 +5,33 @@
 
 import ./layout { Format }
 
-// A class loader and a module may come before the class, and Logback adds the jar at the end.
-const java_start = "at [<text>/][<text>/]<function>"
+// A class loader and a module may come before the class, and Logback adds the jar at the end. The
+// name of a lambda or of any other hidden class has an address in it.
+const java_start = "at [<longest_text>/]<function>"
 const java_end = `[ [~]\[<text>\]]`
 
-pub const java = Format(
-  [
-    java_start + "$$Lambda<detail>(Unknown Source)" + java_end,  // These have an address in them.
-    java_start + "(<file>:<line>)" + java_end,
-    java_start + "(Native Method)" + java_end,
-    java_start + "(Unknown Source)" + java_end,
-    java_start + "(<file>.java)" + java_end,
-    java_start + "(<file>.kt)" + java_end,
-    java_start + `(\<generated>)` + java_end,
-  ],
-  errors: [`[Exception in thread "<text>" ][Caused by: ][Suppressed: ]<error>[:<text>]`],
-)
+const java_places: [Str] = [
+  "<file>:<line>",
+  "Native Method",
+  "Unknown Source",
+  "<file>.java",
+  "<file>.kt",
+  `\<generated>`,
+]
+
+fn java_frames() -> List<Text> {
+  var frames: List<Text> = ["{java_start}$$Lambda<detail>(Unknown Source){java_end}"]
+  for place in java_places {
+    frames.push("{java_start}/0x0000<detail>({place}){java_end}")
+    frames.push("{java_start}({place}){java_end}")
+  }
+
+  frames
+}
+
+pub const java = Format(java_frames().map(frame => frame[..]), errors: [
+  `[Exception in thread "<text>" ][Caused by: ][Suppressed: ]<error>[:<text>]`,
+])
 
 pub const python = Format(
   [`File "<file>", line <line>[, in <function>]`],

@@ -13,7 +13,17 @@ pub data Fields {
   error: Str = "",
 }
 
-pub type Hole = function | file | line | column | detail | error | text | number | arguments
+pub type Hole =
+  | function
+  | file
+  | line
+  | column
+  | detail
+  | error
+  | text
+  | longest_text
+  | number
+  | arguments
 
 // Matching goes one call deeper for each step, so this is what keeps it within the stack.
 const max_steps = 256
@@ -146,7 +156,8 @@ fn Search.matches(edit self, pattern: Pattern, index: Size, at: Size) -> Bool {
     }
     :hole(hole) => {
       (first_end, last_end) = @untried_ends(hole, index, at) else return false
-      for end in first_end..=last_end {
+      for nearest in first_end..=last_end {
+        end = if hole == :longest_text { last_end - (nearest - first_end) } else { nearest }
         if @line.is_boundary(end) and @matches(pattern, index + 1, end) {
           // Two details in a line make one, with all that's between them.
           if hole == :detail { @detail_end = max(@detail_end, end) }
@@ -168,7 +179,7 @@ const name_characters = ascii_set_where(c => c.is_letter() or c.is_digit() or c 
 fn Search.untried_ends(edit self, hole: Hole, index: Size, at: Size) -> (Int, Int)? {
   proved require index / steps_per_word < @tried.size and at <= @line.size
 
-  if hole is :function | :file | :detail | :text {
+  if hole is :function | :file | :detail | :text | :longest_text {
     first_end = if hole is :function | :file { at + 1 } else { at }
     var end = first_end
     while end <= @line.size and @visit(index, end) { end += 1 }
@@ -192,7 +203,7 @@ fn takes(hole: Hole, byte: u8) -> Bool {
     :line | :column | :number => byte.is_digit()
     :error => name_characters.has(byte)
     :arguments => byte is not '(' | ')'
-    :function | :file | :detail | :text => true
+    :function | :file | :detail | :text | :longest_text => true
   }
 }
 
@@ -206,6 +217,6 @@ fn Fields.fill(edit self, hole: Hole, text: Str) {
     :column => @column = text
     :detail => @detail = text
     :error => @error = text
-    :text | :number | :arguments => {}
+    :text | :longest_text | :number | :arguments => {}
   }
 }

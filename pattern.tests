@@ -62,6 +62,7 @@ test "a long line that nearly matches is refused quickly" {
 
 table Part       | source: Str {
   free_text      | "<text>"
+  longest_text   | "<longest_text>"
   function       | "<function>"
   digit_run      | "<line>"
   name_run       | "<error>"
@@ -78,6 +79,7 @@ fn sizes_of(part: Part, line: Str) -> List<Int> {
   digits = line.bytes.skip(0, "1")
   match part {
     :free_text => List.filled_by(line.size + 1, size => size)
+    :longest_text => List.filled_by(line.size + 1, size => line.size - size)
     :function => List.filled_by(line.size, size => size + 1)
     :digit_run if digits > 0 => [digits]
     :name_run if line.starts_with("a") => [line.bytes.skip(0, ascii_set("a1"))]
@@ -134,8 +136,8 @@ test "a run of a name's characters isn't read again from each place in it" {
 
 // Each of these can begin at many places in a line of ones.
 const overlapping: [Str] = [
-  "<text>", "<function>", "<number>", "<error>", "<arguments>", "1", "[1]", "[]", "[<number>:]",
-  "[<arguments>(]",
+  "<text>", "<longest_text>", "<function>", "<number>", "<error>", "<arguments>", "1", "[1]", "[]",
+  "[<number>:]", "[<arguments>(]",
 ]
 
 type Choice = Int where 0 <= it < overlapping.size

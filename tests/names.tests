@@ -46,7 +46,9 @@ test "a Java frame's owner and signature don't depend on where its class was loa
     "com.acme.Shop.b(Shop.java:4)",
     "com.acme.Shop.b(Native Method)",
     "com.acme.Shop/0x#.b(Shop.java:4)",
+    "com.acme.Shop/0x#.b(Shop.kt)",
     "com.acme.Shop/0x#.b(Shop.java)",
+    "com.acme.Shop/0x#.b(Native Method)",
     "com.acme.Shop/0x#.b(Unknown Source)",
     "com.acme.Shop$$Lambda$30/0x#.run(Unknown Source)",
   )
