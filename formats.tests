@@ -219,3 +219,21 @@ test "a Java frame is the user's whatever is around its class's name" {
   trace = "Error\nat a.B.c(B.java:1)\n{frame}\n"
   expect condenser.condense(trace, java, ["com.acme."], 1).text == trace
 }
+
+// Go 1.26 printed these, for lines of a log and for errors that were joined.
+test "a Go program's messages aren't folded as frames" {
+  logged = List.filled_by(8, at => "2027/01/07 22:10:13 payment refused (order {at})\n").join("")
+  joined = List.filled_by(5, at => "replica {at} failed (timeout)\n\tno route to 10.0.0.{at}:5432")
+  message = each("{logged}panic: refused", "panic: {joined.join("\n\t")}")
+  trace = "{message}\n\ngoroutine 1 [running]:\nmain.main()\n\t/srv/main.go:15 +0x779\n"
+  condensed = condenser.condense(trace, go, ["main."])
+  expect condensed.text == trace and condensed.frame_count == 1
+}
+
+test "a time in a Node message doesn't pass for the frame where the error arose" {
+  message = "Error: lock expired\n  at 2027-01-07 22:10:20\n"
+  origin = "    at fail (/lib/db.js:1:24)\n"
+  callers = "    at b (/lib/db.js:2:14)\n    at c (/lib/db.js:2:35)\n    at q (/lib/db.js:2:54)\n"
+  expect condenser.condense("{message}{origin}{callers}", node, []).text
+    == "{message}{origin}    ... 3 library frames\n"
+}
