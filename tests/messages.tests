@@ -1,0 +1,56 @@
+// Puts generated messages above real traces. They have what frames have too: "at", parentheses, and
+// numbers after colons. None may change how the frames below are read.
+
+import condenser { Format, condense }
+
+const java_trace: [u8] = embed "../fixtures/java.txt"
+const node_trace: [u8] = embed "../fixtures/node.txt"
+const go_trace: [u8] = embed "../fixtures/go.txt"
+
+table Lead | text: Str {
+  nothing  | ""
+  at       | "  at "
+  tab      | "\t"
+  panic    | "panic: "
+  log      | "2027/01/07 22:10:13 "
+}
+
+table Ending    | text: Str {
+  word          | " failed"
+  call          | " Close()"
+  remark        | " (order 7)"
+  code          | " (0x80070005)"
+  port          | " 10.0.0.1:5432"
+  port_and_more | " 10.0.0.1:5432 refused"
+  time          | " 22:10:20"
+  date          | " 2027-01-07T22:10:20"
+  time_remark   | " (22:10:20)"
+  date_remark   | " (2027-01-07 22:10:20)"
+  zone_remark   | " (UTC+01:00)"
+}
+
+data Sentence { lead: Lead, ending: Ending }
+
+fn check_message(sentences: [Sentence], trace: [u8], format: Format) {
+  lines = sentences.map(sentence => "{sentence.lead.text}the job{sentence.ending.text}\n")
+  message = "Failure: it broke\n{lines.join("")}"
+  plain = condense("Failure: it broke\n{trace.utf8_lossy()}", format, [], 1)
+  condensed = condense("{message}{trace.utf8_lossy()}", format, [], 1)
+  expect condensed.text == message + plain.text.trim_prefix("Failure: it broke\n")
+  expect condensed.frame_count == plain.frame_count and condensed.signature == plain.signature
+}
+
+test "a message is kept, and adds no frame" (sentences: List<Sentence>) {
+  check_message(sentences, java_trace, condenser.java)
+  check_message(sentences, node_trace, condenser.node)
+  check_message(sentences, go_trace, condenser.go)
+}
+
+test "no two sentences make a Go frame" {
+  first = Sentence { lead: each(Lead.all), ending: each(Ending.all) }
+  for lead in Lead.all {
+    for ending in Ending.all {
+      check_message([first, Sentence { lead, ending }], go_trace, condenser.go)
+    }
+  }
+}
