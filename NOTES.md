@@ -9,7 +9,7 @@
 - **What else does the signature ignore?** The spec names only line numbers. It also ignores the
   wording of messages, which holds ids and often line numbers, and how deep a recursion went.
 - **May a signature change to mend a misreading?** Only where it held something that's no function,
-  file or type of error, such as an address or part of a class loader's name. In a Node frame such as
+  file or type of error, such as a message, an address or part of a class loader's name. In a Node frame such as
   `at adds (twice) (/srv/a.js:1:2)`, or a nested eval's, the end of the name is read as part of the
   file. That reading is kept for the signature's sake, and the user's prefixes look past it.
 
@@ -38,7 +38,9 @@
 - An empty list of prefixes makes every frame a library's, and an empty prefix makes every frame the
   user's.
 - A fold's line has the margin of the first frame that it hides, and the line end of the last.
-- A line that matches a frame pattern is a frame, even where a source line could be.
+- A line that matches a frame pattern is a frame, even where a source line could be. But these are
+  messages: in Node, "at" and a time of day; in Java, "at", two words or more and a remark in
+  parentheses; and in Go, words and a remark, before a line that ends in a colon and a number.
 - The signature takes an error's type from the first line of its message that matches `errors`.
 - The signature counts each function and file once for each error, library frames included. So names
   that a runtime makes up, such as `$Proxy42`, change it, and so does a stack overflow that strikes

@@ -72,7 +72,8 @@ const gdb = condenser.Format([
 
 Each line is matched whole, apart from spaces, tabs and `|` at its start and white space at its end.
 The first pattern that matches makes it a frame. Any other line is a message, and is kept, so make
-patterns narrow: a line of a message that matches one counts as a frame.
+patterns narrow: a line of a message that matches one counts as a frame, unless it
+matches one of `messages` too. If a log puts a time or a name before each line, strip that first.
 
 | In a pattern | It matches |
 |-|-|
@@ -95,6 +96,7 @@ holes, optional parts and stretches of text. `Format` also takes:
 - `order: :innermost_last`, if the frame where an error arose is printed last, as in Python.
 - `has_source_lines: true`, if lines that are indented further than a frame belong to it.
 - `errors: ["<error>: <text>"]`, to put each error's type in the signature.
+- `messages: ["at <number>:<number>"]`, for lines that match a frame's pattern but aren't frames.
 
 ## What's proved
 For every trace, format and list of prefixes:

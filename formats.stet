@@ -29,9 +29,11 @@ fn java_frames() -> List<Text> {
   frames
 }
 
-pub const java = Format(java_frames().map(frame => frame[..]), errors: [
-  `[Exception in thread "<text>" ][Caused by: ][Suppressed: ]<error>[:<text>]`,
-])
+pub const java = Format(
+  java_frames().map(frame => frame[..]),
+  errors: [`[Exception in thread "<text>" ][Caused by: ][Suppressed: ]<error>[:<text>]`],
+  messages: ["at <text> <text> (<arguments>)"],  // Words and a remark, as in "at byte 9 (2:5)".
+)
 
 pub const python = Format(
   [`File "<file>", line <line>[, in <function>]`],
@@ -55,11 +57,20 @@ pub const node = Format(
     node_start + "[file://]<file>:<line>:<column>" + node_end,
   ],
   errors: [`[\[cause\]: ]<error>[ \[<text>\]][: <text>]`],
+  // A time of day looks like a file, a line and a column.
+  messages: [
+    "at [<text> ][(][<number>-<number>-<number>T]<number>:<number>:<number>[)]" + node_end,
+  ],
 )
 
-const go_place = "\n<file>:<line>[ <text>]"
+const go_place = "\n<file>:<line>[ +0x<text>][ fp=<text>][ pc=<text>]"
 
-pub const go = Format([
-  "<function>(<arguments>)" + go_place,
-  "created by <function>[ in goroutine <number>]" + go_place,
-])
+pub const go = Format(
+  [
+    "<function>(<arguments>)" + go_place,
+    "created by <function>[ in goroutine <number>]" + go_place,
+  ],
+  // Words and a remark, and then a line that ends in a time or a port. The few functions with a
+  // space in their name are the compiler's, and their place is followed by an offset.
+  messages: ["<text> <text>(<arguments>)\n<text>:<number>"],
+)

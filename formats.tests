@@ -165,6 +165,12 @@ test "the rarer ways of printing a frame are read" {
     == "eval|/a.mjs|1"
   expect place_of("at adds (twice) (/a.js:10:26)", node) == "adds|twice) (/a.js|10"
   expect place_of("created by main.run\n\t/a.go:9 +0x1a", go) == "main.run|/a.go|9"
+  expect place_of("main.f()\n\t/a.go:4 {each("fp=0x1 sp=0x2 pc=0x3", "pc=0x3")}", go)
+    == "main.f|/a.go|4"
+  expect place_of("type:.eq.struct \{ x int }(0x1)\n\t<autogenerated>:1 +0x30", go)
+    == "type:.eq.struct \{ x int }|<autogenerated>|1"
+  expect place_of("at a.B.c (B.java:3)", java) == "a.B.c |B.java|3"
+  expect place_of("at REPL1:1:5", node) == "|REPL1|1"
 }
 
 test "an error's type may have underscores" {

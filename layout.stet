@@ -7,13 +7,14 @@ import ./pattern { BadPattern, Fields, Pattern }
 pub type Order = innermost_first | innermost_last
 
 pub type Format {
-  frames: List<FramePattern>,
+  frames: List<LinesPattern>,
   pub readonly order: Order,
   has_source_lines: Bool,
   errors: List<Pattern>,
+  messages: List<LinesPattern>,
 }
 
-type FramePattern { lines: List<Pattern> } where lines.size >= 1
+type LinesPattern { lines: List<Pattern> } where lines.size >= 1
 
 // Two frames repeat each other if their sites are equal.
 pub data Site { function: Str, file: Str, line: Str, column: Str, detail: Str }
@@ -24,18 +25,21 @@ pub data Entry { text: Str, site: Site?, error: Str? }
 
 // `frames` are tried in order, and one with line breaks describes a frame of several lines. With
 // `has_source_lines`, the lines that follow a frame and are indented further are part of it.
-// `errors` find an error's type in its message, for the signature.
+// `errors` find an error's type in its message, for the signature. No frame or source line begins
+// where one of `messages` matches.
 pub fn Format.new(
   frames: [Str],
   order: Order = :innermost_first,
   has_source_lines: Bool = false,
   errors: [Str] = [],
+  messages: [Str] = [],
 ) -> Format fails BadPattern {
   Format {
-    frames: frames.map(source => FramePattern(source)),
+    frames: frames.map(source => frame_pattern(source)),
     order,
     has_source_lines,
     errors: errors.map(source => error_pattern(source)),
+    messages: messages.map(source => LinesPattern(source)),
   }
 }
 
@@ -48,15 +52,20 @@ fn error_pattern(source: Str) -> Pattern fails BadPattern {
   error
 }
 
-fn FramePattern.new(source: Str) -> FramePattern fails BadPattern {
-  lines = source.lines().map(line => Pattern(content_of(line)))
+fn frame_pattern(source: Str) -> LinesPattern fails BadPattern {
+  frame = LinesPattern(source)
 
   // All its frames would look alike, and none could be known for the user's own.
-  if not lines.any(line => line.has(:function) or line.has(:file)) {
+  if not frame.lines.any(line => line.has(:function) or line.has(:file)) {
     fail BadPattern { pattern: source, problem: :names_no_code }
   }
 
-  FramePattern { lines }
+  frame
+}
+
+fn LinesPattern.new(source: Str) -> LinesPattern fails BadPattern {
+  lines = source.lines().map(line => Pattern(content_of(line)))
+  LinesPattern { lines: if lines.is_empty() { [Pattern("")] } else { lines } }
 }
 
 pub fn entries_of(format: Format, trace: Str) -> List<Entry> {
@@ -100,7 +109,8 @@ fn Format.read_entry(self, trace: Str, start: Size) -> (Site?, Size) {
     depth = margin_of(trace[start..]).size
     while end < trace.size
         and margin_of(trace[end..]).size > depth
-        and @read_frame(trace, end) is none {
+        and @read_frame(trace, end) is none
+        and not @is_message(trace, end) {
       end = line_end(trace, end)
     }
   }
@@ -115,13 +125,20 @@ fn Format.read_frame(self, trace: Str, start: Size) -> (Site, Size)? {
   claim if result is some(found) { is_line_end(trace, found.1) }
 
   for frame in @frames {
-    if frame.read(trace, start) is some(found) { return found }
+    found = frame.read(trace, start) else continue
+    return if @is_message(trace, start) { none } else { found }
   }
 
   none
 }
 
-fn FramePattern.read(self, trace: Str, start: Size) -> (Site, Size)? {
+fn Format.is_message(self, trace: Str, start: Size) -> Bool {
+  require trace.is_boundary(start)
+
+  @messages.any(message => message.read(trace, start) is not none)
+}
+
+fn LinesPattern.read(self, trace: Str, start: Size) -> (Site, Size)? {
   from trace
   require trace.is_boundary(start)
   claim if result is some(found) { start < found.1 <= trace.size }

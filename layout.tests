@@ -36,6 +36,17 @@ test "a frame is never taken for another's source line" {
     == ["f=in f\n   f()\n", "g= in g\n"]
 }
 
+test "no frame begins where a pattern for messages matches" {
+  format = Format(["at <function>"], messages: ["", "at noon", "at <text>\nwe left"])
+  expect outline(format, "at noon\nat f\nat one\nwe left\nat g")
+    == ["at noon\n", "f=at f\n", "at one\n", "we left\n", "g=at g"]
+}
+
+test "a line that a pattern for messages matches isn't a source line" {
+  format = Format(["in <function>"], has_source_lines: true, messages: ["in time"])
+  expect outline(format, "in f\n  f()\n  in time\n") == ["f=in f\n  f()\n", "  in time\n"]
+}
+
 test "a frame pattern has to name a function or a file" {
   expect Format([each("", "at <text>:<line>")]) fails BadPattern { problem: :names_no_code, .. }
 }
