@@ -8,6 +8,8 @@ const python_group_trace: [u8] = embed "fixtures/python_group.txt"
 const python_overflow_trace: [u8] = embed "fixtures/python_overflow.txt"
 const node_trace: [u8] = embed "fixtures/node.txt"
 const go_trace: [u8] = embed "fixtures/go.txt"
+const go_recovered_trace: [u8] = embed "fixtures/go_recovered.txt"
+const java_frameless_trace: [u8] = embed "fixtures/java_frameless.txt"
 
 // The number of frames, and then the folds' lines.
 fn folds_of(trace: [u8], format: Format, own: Str) -> List<Text> {
@@ -242,4 +244,15 @@ test "a time in a Node message doesn't pass for the frame where the error arose"
   callers = "    at b (/lib/db.js:2:14)\n    at c (/lib/db.js:2:35)\n    at q (/lib/db.js:2:54)\n"
   expect condenser.condense("{message}{origin}{callers}", node, []).text
     == "{message}{origin}    ... 3 library frames\n"
+}
+
+test "the frame where a Go panic arose is shown below the handler that printed it" {
+  short = condenser.condense(go_recovered_trace.utf8_lossy(), go, ["main."]).text
+  expect short.contains("bytes.(*Buffer).Write(")
+  expect folds_of(go_recovered_trace, go, "main.") == ["9 frames", "... 4 library frames"]
+}
+
+test "the frame where a Java cause arose is shown, even if only its wrapper lists it" {
+  short = condenser.condense(java_frameless_trace.utf8_lossy(), java, ["W.main"], 2).text
+  expect short.contains("\tat W.read(W.java:2)\n\t... 2 library frames\n")
 }
