@@ -26,6 +26,9 @@
   Java lambda or the origin of the Node eval. Arguments, offsets and class loaders may differ.
 - Any line that isn't a frame, even a blank one, ends a run of frames. Each run keeps its innermost
   frame, and no fold crosses such a line.
+- An error also arose in the Go frame that called `panic`, or the runtime's helpers for it. A Java
+  error that's printed as only `... 4 more` arose four frames from the outer end of its wrapper, so
+  that frame is shown in every earlier run, counting the frames that each one omits.
 - A run's cause is the next run: the one below if the innermost frame comes first, and otherwise the
   one above. Words such as "Caused by" aren't needed, so threads in a dump share tails too.
 - A shared tail is folded first, then recursion, and then library frames. The first two need at

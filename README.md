@@ -85,6 +85,7 @@ matches one of `messages` too. If a log puts a time or a name before each line, 
 | `<number>` | Digits that are ignored, such as a frame's position. |
 | `<arguments>` | All the text up to the next parenthesis, which is ignored. |
 | `<error>` | An error's type, such as `java.io.IOException`. It's for `errors`. |
+| `<count>` | Digits that count frames. It's for `omissions`. |
 | `[…]` | An optional part. |
 | `\[`, `\]`, `\<`, `\\` | That character. Write such a pattern in backticks. |
 | A line break | The frame's next line, as in Go. |
@@ -97,6 +98,9 @@ holes, optional parts and stretches of text. `Format` also takes:
 - `has_source_lines: true`, if lines that are indented further than a frame belong to it.
 - `errors: ["<error>: <text>"]`, to put each error's type in the signature.
 - `messages: ["at <number>:<number>"]`, for lines that match a frame's pattern but aren't frames.
+- `raisers: ["panic"]`, for functions that raise an error for their caller, which is then shown.
+- `omissions: ["... <count> more"]`, for lines that stand for frames which the error's wrapper lists.
+  If they're all of the error's frames, the one where it arose is shown in the wrapper.
 
 ## What's proved
 For every trace, format and list of prefixes:
@@ -105,13 +109,14 @@ For every trace, format and list of prefixes:
   the fold in its place. `text` is those pieces in order, and each starts a new line.
 - **The counts add up.** The frames shown and the folded counts come to `frame_count`, which is the
   number of frames that were found. A fold's line begins with its count, after a margin and `...`.
-- **Every message is shown,** and so is the frame where each error arose.
+- **Every message is shown,** and so is the frame where each error arose: the innermost of each run
+  of frames, and any that was found by `raisers` or `omissions`. Finding those is only tested.
 - **A frame of yours is hidden only** if one with the same function, file, line, column and detail
   is shown.
 - **Each fold's `reason` is true.** A library fold has no frame of yours. Each frame of a cycle
   repeats the one that many places further in, and each of a recursion repeats some frame further
   in, with no message between them. A shared frame is part of a tail that the cause ends in too.
-- **A shared tail of two frames or more is folded,** apart from the frame where its error arose.
+- **A shared tail of two frames or more is folded,** unless an error arose in one of those frames.
 - **`min_library_run` library frames in a row are never all shown,** unless an error arose in one of
   them, or one comes up again further out with no message between.
 - **The signature ignores line numbers.** Two traces have the same one if they're read as the same

@@ -134,10 +134,11 @@ pub fn condense(
   }
 }
 
-// An error arose in the frame that has no other frame next to it on the inner side.
+// An error arose in the frame that has no other frame next to it on the inner side, and in any
+// that the reading marked.
 spec fn is_origin(entries: [layout.Entry], at: Int, order: Order) -> Bool {
   inner = if order == :innermost_first { at - 1 } else { at + 1 }
-  entries.get(inner)?.site is none
+  entries.get(inner)?.site is none or entries.get(at)?.is_buried_origin == true
 }
 
 // The entry is there word for word, and in its place.

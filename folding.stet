@@ -56,7 +56,10 @@ fn opens_with_any(place: [u8], prefixes: [Str]) -> Bool {
 
 // A message, or the frame where an error arose.
 pub spec fn is_essential(entries: [Entry], at: Int) -> Bool {
-  at == 0 or entries[at].site is none or entries[at - 1].site is none
+  at == 0
+    or entries[at].site is none
+    or entries[at - 1].site is none
+    or entries[at].is_buried_origin
 }
 
 // Says whether a frame with this site is shown.
@@ -152,12 +155,12 @@ pub fn decide(entries: [Entry], rules: Rules) -> List<Fate> {
   fates
 }
 
-// How many of the stack's outermost frames to hide as shared with its cause. They never include the
-// frame where its error arose.
+// How many of the stack's outermost frames to hide as shared with its cause. They never include a
+// frame where an error arose.
 fn shared_tail_size(stack: [Entry], cause: [Entry]) -> Size {
   claim result == 0 or (result < stack.size and result <= cause.size)
   claim every at in stack.size - result..stack.size {
-    stack[at].site == cause[at - stack.size + cause.size].site
+    stack[at].site == cause[at - stack.size + cause.size].site and not stack[at].is_buried_origin
   }
 
   claim every size in min_repeats..stack.size {
@@ -166,7 +169,8 @@ fn shared_tail_size(stack: [Entry], cause: [Entry]) -> Size {
 
   var size = 0
   while size < min(stack.size - 1, cause.size)
-      and stack[stack.size - 1 - size].site == cause[cause.size - 1 - size].site {
+      and stack[stack.size - 1 - size].site == cause[cause.size - 1 - size].site
+      and not stack[stack.size - 1 - size].is_buried_origin {
     size += 1
   }
 
@@ -176,7 +180,10 @@ fn shared_tail_size(stack: [Entry], cause: [Entry]) -> Size {
 fn hide_in_stack(stack: [Entry], rules: Rules, edit fates: [Fate]) {
   proved require stack.size == fates.size and stack.size > 0
   proved require every fate in fates { fate is none }
-  claim fates[0] is none
+  claim every at in 0..stack.size {
+    if at == 0 or stack[at].is_buried_origin { fates[at] is none }
+  }
+
   claim every entry in stack {
     if promises.is_own(entry, rules.own) { is_in_view(entry.site, stack, fates) }
   }
@@ -190,14 +197,14 @@ fn hide_in_stack(stack: [Entry], rules: Rules, edit fates: [Fate]) {
   firsts = first_positions(stack)
 
   // These frames aren't folded as library code. The first one is where the error arose.
-  var stays = stack.map(entry => rules.is_own(entry))
+  var stays = stack.map(entry => entry.is_buried_origin or rules.is_own(entry))
   stays[0] = true
 
   var start = 1
   while start < stack.size {
     invariant start >= 1 and stays.size == stack.size and stays[0]
     invariant every at in 0..stack.size {
-      if promises.is_own(stack[at], rules.own) { stays[at] }
+      if stack[at].is_buried_origin or promises.is_own(stack[at], rules.own) { stays[at] }
     }
 
     invariant every at in 0..stack.size {
@@ -236,10 +243,14 @@ fn hide_in_stack(stack: [Entry], rules: Rules, edit fates: [Fate]) {
 }
 
 // For each frame, the position of the first one with the same site. That also serves as its id.
+// A buried origin has its own position, so that it's never hidden as a repeat.
 fn first_positions(stack: [Entry]) -> List<Size> {
   claim result.size == stack.size
   claim every at, first in result {
-    first <= at and result[first] == first and stack[first].site == stack[at].site
+    first <= at
+      and result[first] == first
+      and stack[first].site == stack[at].site
+      and (first == at or not stack[at].is_buried_origin)
   }
 
   var first_at = Map<Site?, Size>(), firsts = List<Size>()
@@ -249,7 +260,8 @@ fn first_positions(stack: [Entry]) -> List<Size> {
       first < at and firsts[first] == first and stack[first].site == site
     }
 
-    firsts.push(first_at.get_or_insert(entry.site, at))
+    earliest = first_at.get_or_insert(entry.site, at)
+    firsts.push(if entry.is_buried_origin { at } else { earliest })
   }
 
   firsts

@@ -33,6 +33,7 @@ pub const java = Format(
   java_frames().map(frame => frame[..]),
   errors: [`[Exception in thread "<text>" ][Caused by: ][Suppressed: ]<error>[:<text>]`],
   messages: ["at <text> <text> (<arguments>)"],  // Words and a remark, as in "at byte 9 (2:5)".
+  omissions: ["... <count> more", "... <count> common frames omitted"],
 )
 
 pub const python = Format(
@@ -73,4 +74,11 @@ pub const go = Format(
   // Words and a remark, and then a line that ends in a time or a port. The few functions with a
   // space in their name are the compiler's, and their place is followed by an offset.
   messages: ["<text> <text>(<arguments>)\n<text>:<number>"],
+  raisers: [
+    "panic",
+    "runtime.gopanic",
+    "runtime.panic<text>",
+    "runtime.goPanic<text>",
+    "runtime.sigpanic",
+  ],
 )

@@ -1,6 +1,7 @@
 // Splits a trace into frames and messages, by a description of how its lines look.
 
-import ./pattern { BadPattern, Fields, Pattern }
+import ./origins { Role }
+import ./pattern { BadPattern, Fields, Hole, Pattern, Problem }
 
 // Which end of an error's frames is the one where it arose. An error's cause is taken to be the
 // next one in the same direction as its callers: below it in Java, and above it in Python.
@@ -12,6 +13,8 @@ pub type Format {
   has_source_lines: Bool,
   errors: List<Pattern>,
   messages: List<LinesPattern>,
+  raisers: List<Pattern>,
+  omissions: List<Pattern>,
 }
 
 type LinesPattern { lines: List<Pattern> } where lines.size >= 1
@@ -20,36 +23,39 @@ type LinesPattern { lines: List<Pattern> } where lines.size >= 1
 pub data Site { function: Str, file: Str, line: Str, column: Str, detail: Str }
 
 // A frame, which has a site, or one line of anything else, which is called a message. The text has
-// its line ends. A message has an `error` if it names a type of error.
-pub data Entry { text: Str, site: Site?, error: Str? }
+// its line ends. A message has an `error` if it names a type of error. A buried origin is a
+// frame where an error arose, though it needn't be the innermost of its run.
+pub data Entry { text: Str, site: Site?, error: Str?, is_buried_origin: Bool = false }
 
 // `frames` are tried in order, and one with line breaks describes a frame of several lines. With
 // `has_source_lines`, the lines that follow a frame and are indented further are part of it.
 // `errors` find an error's type in its message, for the signature. No frame or source line begins
-// where one of `messages` matches.
+// where one of `messages` matches. `raisers` match the functions that raise an error for their
+// caller, and `omissions` the lines that count the frames which an error shares with its wrapper.
 pub fn Format.new(
   frames: [Str],
   order: Order = :innermost_first,
   has_source_lines: Bool = false,
   errors: [Str] = [],
   messages: [Str] = [],
+  raisers: [Str] = [],
+  omissions: [Str] = [],
 ) -> Format fails BadPattern {
   Format {
     frames: frames.map(source => frame_pattern(source)),
     order,
     has_source_lines,
-    errors: errors.map(source => error_pattern(source)),
+    errors: errors.map(source => pattern_with(:error, source, :names_no_error)),
     messages: messages.map(source => LinesPattern(source)),
+    raisers: raisers.map(source => Pattern(source)),
+    omissions: omissions.map(source => pattern_with(:count, source, :names_no_count)),
   }
 }
 
-fn error_pattern(source: Str) -> Pattern fails BadPattern {
-  error = Pattern(content_of(source))
-  if not error.has(:error) {
-    fail BadPattern { pattern: source, problem: :names_no_error }
-  }
-
-  error
+fn pattern_with(hole: Hole, source: Str, problem: Problem) -> Pattern fails BadPattern {
+  line = Pattern(content_of(source))
+  if not line.has(hole) { fail BadPattern { pattern: source, problem } }
+  line
 }
 
 fn frame_pattern(source: Str) -> LinesPattern fails BadPattern {
@@ -92,7 +98,39 @@ pub fn entries_of(format: Format, trace: Str) -> List<Entry> {
     start = end
   }
 
+  for at, is_buried in format.buried_origins(entries) { entries[at].is_buried_origin = is_buried }
   entries
+}
+
+fn Format.buried_origins(self, entries: [Entry]) -> List<Bool> {
+  claim result.size == entries.size
+
+  roles = entries.map(entry => @role_of(entry))
+  match @order {
+    :innermost_first => origins.buried(roles)
+    :innermost_last => origins.buried(roles.reversed()).reversed()
+  }
+}
+
+fn Format.role_of(self, entry: Entry) -> Role {
+  if entry.site is some(site) {
+    return if @raisers.any(raiser => raiser.read(site.function) is not none) {
+      :raiser
+    } else {
+      :frame
+    }
+  }
+
+  for omission in @omissions {
+    fields = omission.read(content_of(entry.text)) else continue
+
+    // No trace is deep enough for a count that doesn't fit.
+    if fields.count.to_int() is some(number) and Size.of(number) is some(count) {
+      return :omission(count)
+    }
+  }
+
+  :message
 }
 
 // Returns the site of the frame that begins at `start`, if any, and where the entry ends.

@@ -11,6 +11,7 @@ pub data Fields {
   column: Str = "",
   detail: Str = "",
   error: Str = "",
+  count: Str = "",
 }
 
 pub type Hole =
@@ -20,6 +21,7 @@ pub type Hole =
   | column
   | detail
   | error
+  | count
   | text
   | longest_text
   | number
@@ -45,6 +47,7 @@ pub type Problem =
   | dangling_backslash
   | names_no_code
   | names_no_error
+  | names_no_count
   | too_long
 
 BadPattern is Shown {
@@ -56,6 +59,7 @@ BadPattern is Shown {
       :dangling_backslash => "ends in a backslash"
       :names_no_code => "has neither <function> nor <file>"
       :names_no_error => "has no <error>"
+      :names_no_count => "has no <count>"
       :too_long => "has more than {max_steps} holes, optional parts and stretches of text"
     }
 
@@ -200,7 +204,7 @@ fn Search.untried_ends(edit self, hole: Hole, index: Size, at: Size) -> (Int, In
 
 fn takes(hole: Hole, byte: u8) -> Bool {
   match hole {
-    :line | :column | :number => byte.is_digit()
+    :line | :column | :count | :number => byte.is_digit()
     :error => name_characters.has(byte)
     :arguments => byte is not '(' | ')'
     :function | :file | :detail | :text | :longest_text => true
@@ -217,6 +221,7 @@ fn Fields.fill(edit self, hole: Hole, text: Str) {
     :column => @column = text
     :detail => @detail = text
     :error => @error = text
+    :count => @count = text
     :text | :longest_text | :number | :arguments => {}
   }
 }

@@ -49,12 +49,13 @@ pub spec fn is_in_shared_tail(entries: [Entry], start: Int) -> Bool {
     and every at in start..end { entries[at].site == entries[at + shift].site }
 }
 
-// At least two frames are shared from `start` on, and the error didn't arise in one of them.
+// At least two frames are shared from `start` on, and no error arose in one of them.
 pub spec fn starts_foldable_tail(entries: [Entry], start: Int) -> Bool {
   is_in_shared_tail(entries, start)
     and start > 0
     and entries[start - 1].site is not none
     and start + 2 <= next_message(entries, start)
+    and every at in start..next_message(entries, start) { not entries[at].is_buried_origin }
 }
 
 // A library's frame that has no excuse to be shown: no error arose in it, and it didn't recurse.
@@ -62,6 +63,7 @@ pub spec fn is_plain_library(entries: [Entry], at: Int, own: [Str]) -> Bool {
   0 < at < entries.size
     and entries[at].site is not none
     and entries[at - 1].site is not none
+    and not entries[at].is_buried_origin
     and not is_own(entries[at], own)
     and every later in at + 1..entries.size { not repeats(entries, at, later) }
 }

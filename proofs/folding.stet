@@ -51,13 +51,14 @@ proof fn tail_is_shared(entries: [Entry], start: Int, end: Int) {
 
 spec fn ends_alike(stack: [Entry], cause: [Entry], size: Int) -> Bool {
   0 <= size <= min(stack.size, cause.size) and every at in stack.size - size..stack.size {
-    stack[at].site == cause[at - stack.size + cause.size].site
+    stack[at].site == cause[at - stack.size + cause.size].site and not stack[at].is_buried_origin
   }
 }
 
 spec fn may_stay(stack: [Entry], at: Int, own: [Str]) -> Bool {
   at <= 0
     or at >= stack.size
+    or stack[at].is_buried_origin
     or promises.is_own(stack[at], own)
     or any later in at + 1..stack.size { stack[later].site == stack[at].site }
 }

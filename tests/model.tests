@@ -20,27 +20,46 @@ pub fn lines_of(stretches: [Stretch]) -> List<Line> {
   lines
 }
 
-// Why each line is hidden, or none if it's shown.
-pub fn fates_of(lines: [Line], min_library_run: Int) -> List<Reason?> {
+// Why each line is hidden, or none if it's shown. `buried` has the positions of any other frames
+// where an error arose than the first of each run.
+pub fn fates_of(lines: [Line], min_library_run: Int, buried: [Int] = []) -> List<Reason?> {
+  is_buried = List.filled_by(lines.size, at => buried.has(at))
   var fates = List<Reason?>.filled(lines.size, none)
   runs = ranges_where(lines.map(line => line != :message))
   for index, (start, end) in runs {
     cause = if runs.get(index + 1) is some(next) { lines[next.0..next.1] } else { lines[..0] }
     var tail_start = start + 1
-    while cause.last_items(end - tail_start) != lines[tail_start..end] { tail_start += 1 }
+    while cause.last_items(end - tail_start) != lines[tail_start..end]
+        or is_buried[tail_start..end].has(true) {
+      tail_start += 1
+    }
+
     if end - tail_start < 2 { tail_start = end }
     fates[tail_start..end].fill(:shared)
-    fold_run(lines[start..tail_start], min_library_run, edit fates[start..tail_start])
+    fold_run(
+      lines[start..tail_start],
+      is_buried[start..tail_start],
+      min_library_run,
+      edit fates[start..tail_start],
+    )
   }
 
   fates
 }
 
-fn fold_run(run: [Line], min_library_run: Int, edit fates: [Reason?]) {
-  var recursed = List<Line>()
+// A buried origin that repeats a frame is told apart from all the others by its position.
+data Frame { line: Line, position: Int? }
+
+fn fold_run(lines: [Line], is_buried: [Bool], min_library_run: Int, edit fates: [Reason?]) {
+  run = List.filled_by(lines.size, at => Frame {
+    line: lines[at],
+    position: if is_buried[at] and lines[..at].has(lines[at]) { at } else { none },
+  })
+
+  var recursed = List<Frame>()
   for (start, end) in ranges_where(List.filled_by(run.size, at => run[..at].has(run[at]))) {
     repeats = run[start..end]
-    if repeats.any(line => is_own(line)) {
+    if repeats.any(frame => is_own(frame.line)) {
       fold_repeats(run[..end], start, edit fates[..end])
     } else if repeats.size >= 4 * Set.of(repeats).size {
       fold_repeats(run[..end], start, edit fates[..end])
@@ -50,7 +69,11 @@ fn fold_run(run: [Line], min_library_run: Int, edit fates: [Reason?]) {
 
   is_library = List.filled_by(run.size, at => {
     shows_recursion = recursed.has(run[at]) and not run[..at].has(run[at])
-    at > 0 and fates[at] is none and not is_own(run[at]) and not shows_recursion
+    at > 0
+      and not is_buried[at]
+      and fates[at] is none
+      and not is_own(lines[at])
+      and not shows_recursion
   })
 
   for (start, end) in ranges_where(is_library) {
@@ -59,7 +82,7 @@ fn fold_run(run: [Line], min_library_run: Int, edit fates: [Reason?]) {
 }
 
 // The frames from `start` on have all come up before.
-fn fold_repeats(run: [Line], start: Int, edit fates: [Reason?]) {
+fn fold_repeats(run: [Frame], start: Int, edit fates: [Reason?]) {
   repeats = run[start..]
   if repeats.size < 2 { return }
 

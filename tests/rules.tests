@@ -131,6 +131,19 @@ test "long runs of frames keep the rules" (stretches: List<Stretch>, order: Orde
   check_rules(lines_of(stretches).filter(line => line != :message), order, run)
 }
 
+const raising = Format(["at <function>:<line>"], raisers: ["b"])
+
+test "folds stop at the frames that called a raiser" (stretches: List<Stretch>, run: Few) {
+  lines = lines_of(stretches)
+  var buried = List<Int>()
+  for at in 1..lines.size {
+    if lines[at - 1] == :library_b and lines[at] is not :library_b | :message { buried.push(at) }
+  }
+
+  condensed = condense(lines.map(line => text_of(line)).join("\n"), raising, ["my."], run)
+  expect fates_in(condensed, :innermost_first) == model.fates_of(lines, run, buried)
+}
+
 test "a deep recursion comes out short, whatever is around it" (
   inner: Stretch,
   round: Stretch,

@@ -112,11 +112,13 @@ fn Page.text(self, lines: [Text]) -> Text {
 // `ways` chooses how each line is printed, by its position.
 data Crash { stretches: List<Stretch>, ways: List<u8>, page: Page }
 
+fn Crash.way_at(self, at: Int) -> Int { at + (@ways.get(at) else 0) }
+
 // Returns the printed lines of each frame and message, innermost first.
 fn Crash.printed(self, runtime: Runtime, number_of: fn(Int, Line) -> Int) -> List<List<Text>> {
   lines = lines_of(@stretches)
   List.filled_by(lines.size, at => {
-    way = at + (@ways.get(at) else 0)
+    way = @way_at(at)
     number = number_of(at, lines[at])
     if lines[at] == :message {
       message_lines(runtime, error_at(at), number, way)
@@ -146,10 +148,35 @@ fn fold_line(runtime: Runtime, reason: Reason, count: Int) -> Text {
   "{margin}... {count} {words}"
 }
 
+// How many frames a Java message begins by omitting.
+fn Crash.omitted_at(self, at: Int) -> Int? {
+  way = @way_at(at)
+  if way % 3 == 0 { way } else { none }
+}
+
+// Where a message omits frames and comes right after another, that one's error lists none. It arose
+// in an earlier frame that has as many frames from there outward, listed or omitted.
+fn Crash.buried_in_java(self, lines: [Line]) -> List<Int> {
+  var buried = List<Int>()
+  for at, line in lines {
+    if line == :message { continue }
+    end = at + (lines[at..].find(:message) else continue)
+    depth = end - at + (@omitted_at(end) else 0)
+    for later in end + 1..lines.size {
+      if lines[later - 1] == :message and lines[later] == :message and @omitted_at(later) == depth {
+        buried.push(at)
+      }
+    }
+  }
+
+  buried
+}
+
 test "a trace from each runtime is folded as the model says" (crash: Crash, run: Few) {
   lines = lines_of(crash.stretches)
-  fates = model.fates_of(lines, run)
   for runtime in Runtime.all {
+    buried = if runtime == :java { crash.buried_in_java(lines) } else { List<Int>() }
+    fates = model.fates_of(lines, run, buried)
     printed = crash.printed(runtime, (_, line) => if line == :own_a_elsewhere { 120 } else { 12 })
     var short = List<List<Text>>(), at = 0
     for same in fates.chunks_by(fate => fate) {
