@@ -9,9 +9,18 @@
 - **What else does the signature ignore?** The spec names only line numbers. It also ignores the
   wording of messages, which holds ids and often line numbers, and how deep a recursion went.
 - **May a signature change to mend a misreading?** Only where it held something that's no function,
-  file or type of error, such as a message, an address or part of a class loader's name. In a Node frame such as
-  `at adds (twice) (/srv/a.js:1:2)`, or a nested eval's, the end of the name is read as part of the
-  file. That reading is kept for the signature's sake, and the user's prefixes look past it.
+  file or type of error, such as a message, an address or part of a class loader's name. In a Node
+  frame such as `at adds (twice) (/srv/a.js:1:2)`, or a nested eval's, the end of the name is read
+  as part of the file. That reading is kept for the signature's sake, and the user's prefixes look
+  past it.
+- **Which line of a message names the error's type?** The first that matches `errors`. That can be a
+  log's `SEVERE: …` or `ERROR:root:…`, or the source line that Node quotes, such as `price: a.b,`.
+  Two types of error with the same frames then share a signature. Passing over such lines would
+  change many stored signatures, so it isn't done.
+- **What of a message's line that looks just like a frame?** It counts as one. Examples are Node's
+  `at config.yaml:3:5`, a stack that's quoted in a message, and Go's `Dial()` before `host:80`. It
+  can be folded, and if it ends the message, it's shown in place of the frame where the error arose.
+  A change of margin could start a new run, but that would catch only some of them.
 
 ## Rules that must always hold
 1. The frames shown and the folded counts add up to the number of frames that I passed in.
@@ -25,7 +34,8 @@
 - Two frames repeat each other if their function, file, line and column are the same, and so is the
   Java lambda or the origin of the Node eval. Arguments, offsets and class loaders may differ.
 - Any line that isn't a frame, even a blank one, ends a run of frames. Each run keeps its innermost
-  frame, and no fold crosses such a line.
+  frame, and no fold crosses such a line. After a runtime's own `...5 frames elided...`, "the trace
+  above" or "below" can be another part of the same error.
 - An error also arose in the Go frame that called `panic`, or the runtime's helpers for it. A Java
   error that's printed as only `... 4 more` arose four frames from the outer end of its wrapper, so
   that frame is shown in every earlier run, counting the frames that each one omits.
@@ -40,11 +50,11 @@
   The frames that recursed are then shown once. Shallower ones are ordinary library frames.
 - An empty list of prefixes makes every frame a library's, and an empty prefix makes every frame the
   user's.
-- A fold's line has the margin of the first frame that it hides, and the line end of the last.
+- A fold's line has the margin of the first frame that it hides, and the line end of the last. The
+  brace or comma that Node puts after an error's last frame is hidden with that frame.
 - A line that matches a frame pattern is a frame, even where a source line could be. But these are
   messages: in Node, "at" and a time of day; in Java, "at", two words or more and a remark in
   parentheses; and in Go, words and a remark, before a line that ends in a colon and a number.
-- The signature takes an error's type from the first line of its message that matches `errors`.
 - The signature counts each function and file once for each error, library frames included. So names
   that a runtime makes up, such as `$Proxy42`, change it, and so does a stack overflow that strikes
   at another point of its cycle.

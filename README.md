@@ -33,7 +33,7 @@ To try it on a trace, build the demo:
 
 ## What you get
 `condense(trace, format, own, min_library_run = 3)` accepts any text. A million frames take a second
-or two, and about 300 MB.
+or two, and about 400 MB. Any other line takes nearly as much memory as a frame, even a blank one.
 
 | Field | What it holds |
 |-|-|
@@ -52,8 +52,8 @@ or two, and about 300 MB.
 ## Your own code
 A frame is yours if its function or its file starts with one of the prefixes in `own`. Write a
 folder as it's named: Node's paths are also looked for with a URL's escapes undone, and after each
-`(` where a name or a folder has parentheses. On Windows, give both `C:\shop\` and `/C:/shop/`, since
-that's how an ES module's URL spells it.
+`(` where a name or a folder has parentheses. On Windows, give both `C:\shop\` and `/C:/shop/`,
+since that's how an ES module's URL spells it.
 
 | Format | A typical prefix | Leave out of the prefix |
 |-|-|-|
@@ -72,8 +72,8 @@ const gdb = condenser.Format([
 
 Each line is matched whole, apart from spaces, tabs and `|` at its start and white space at its end.
 The first pattern that matches makes it a frame. Any other line is a message, and is kept, so make
-patterns narrow: a line of a message that matches one counts as a frame, unless it
-matches one of `messages` too. If a log puts a time or a name before each line, strip that first.
+patterns narrow: a line of a message that matches one counts as a frame, unless it matches one of
+`messages` too. If a log puts a time or a name before each line, strip that first.
 
 | In a pattern | It matches |
 |-|-|
@@ -99,8 +99,8 @@ holes, optional parts and stretches of text. `Format` also takes:
 - `errors: ["<error>: <text>"]`, to put each error's type in the signature.
 - `messages: ["at <number>:<number>"]`, for lines that match a frame's pattern but aren't frames.
 - `raisers: ["panic"]`, for functions that raise an error for their caller, which is then shown.
-- `omissions: ["... <count> more"]`, for lines that stand for frames which the error's wrapper lists.
-  If they're all of the error's frames, the one where it arose is shown in the wrapper.
+- `omissions: ["... <count> more"]`, for lines that stand for frames which the error's wrapper
+  lists. If they're all of the error's frames, the one where it arose is shown in the wrapper.
 
 ## What's proved
 For every trace, format and list of prefixes:
@@ -130,8 +130,13 @@ The claims are on `condense` and `entries_of`, and in proved.stet. promises.stet
 ## What's only tested
 - **Reading a trace:** which lines are frames, and their functions, files, lines and types of error.
   The proofs start from that reading, so they don't show that a line number stays out of a file's
-  name. It's tested on real traces from the four runtimes, also renumbered, and on generated ones in
-  each format, whose short text and signature have to match exactly.
+  name, or that a message isn't taken for a frame. It's tested on real traces from the four
+  runtimes, also renumbered, and on generated ones in each format, whose short text and signature
+  have to match exactly. Generated messages that resemble frames are put above real traces.
+- **Which frames are yours.** The claims define that just as the code does. tests/names.tests checks
+  it on generated names, folders and class loaders. Windows paths haven't been tried on Node.
+- **Finding an origin by `raisers` or `omissions`.** tests/origins.tests makes up Go panics and Java
+  causes, and looks for the frame where each arose.
 - **That recursion is folded,** that a cycle is the shortest one, and that nothing more is folded
   than NOTES.md says. Generated traces are compared with a plain model of those rules.
 - **The rest of a fold's line:** the words after its count, and which margin and line end it has.
