@@ -1,26 +1,9 @@
 # Notes
 
 ## Open questions
-- **Whose copy of a shared tail is folded?** The spec says "tails shared with an underlying cause",
-  so the wrapping error's copy is folded and the cause keeps its own. The JVM does the opposite.
-- **Do frames that the runtime already left out count?** No. Lines such as `... 23 more` and
-  `[Previous line repeated 996 more times]` are kept as they are, and "the original number of
-  frames" is the number that the trace lists.
-- **What else does the signature ignore?** The spec names only line numbers. It also ignores the
-  wording of messages, which holds ids and often line numbers, and how deep a recursion went.
-- **May a signature change to mend a misreading?** Only where it held something that's no function,
-  file or type of error, such as a message, an address or part of a class loader's name. In a Node
-  frame such as `at adds (twice) (/srv/a.js:1:2)`, or a nested eval's, the end of the name is read
-  as part of the file. That reading is kept for the signature's sake, and the user's prefixes look
-  past it.
-- **Which line of a message names the error's type?** The first that matches `errors`. That can be a
-  log's `SEVERE: …` or `ERROR:root:…`, or the source line that Node quotes, such as `price: a.b,`.
-  Two types of error with the same frames then share a signature. Passing over such lines would
-  change many stored signatures, so it isn't done.
-- **What of a message's line that looks just like a frame?** It counts as one. Examples are Node's
-  `at config.yaml:3:5`, a stack that's quoted in a message, and Go's `Dial()` before `host:80`. It
-  can be folded, and if it ends the message, it's shown in place of the frame where the error arose.
-  A change of margin could start a new run, but that would catch only some of them.
+- **May a heading have a margin?** The ticket says that it "starts with `goroutine `". Spaces, tabs
+  and `|` before it are passed over, as on every other line, so a dump that a log has indented keeps
+  its key. A stack that's quoted in a panic's message then counts as the first thread.
 
 ## Rules that must always hold
 1. The frames shown and the folded counts add up to the number of frames that I passed in.
@@ -29,8 +12,15 @@
 4. What is shown is what I passed in, in the same order, and each fold says truly what it hides.
 5. The signature stays the same when only line numbers change.
 6. No text that I pass in makes it panic or run forever.
+7. Once a frame of mine counts, the group key stays the same when line numbers change, when my code
+   moves to another folder and my prefixes with it, and when library frames are renamed or more are
+   put beside them.
+8. A group key stays the same from one release to the next.
 
 ## Other rules
+- The original number of frames is the number that the trace lists. Lines such as `... 23 more` and
+  `[Previous line repeated 996 more times]` are kept as they are, and add nothing to it.
+- Of a shared tail, the wrapping error's copy is folded, and the cause keeps its own.
 - Two frames repeat each other if their function, file, line and column are the same, and so is the
   Java lambda or the origin of the Node eval. Arguments, offsets and class loaders may differ.
 - Any line that isn't a frame, even a blank one, ends a run of frames. Each run keeps its innermost
@@ -55,8 +45,27 @@
 - A line that matches a frame pattern is a frame, even where a source line could be. But these are
   messages: in Node, "at" and a time of day; in Java, "at", two words or more and a remark in
   parentheses; and in Go, words and a remark, before a line that ends in a colon and a number.
+- A message's line that looks just like a frame counts as one. Examples are Node's
+  `at config.yaml:3:5`, a stack that's quoted in a message, and Go's `Dial()` before `host:80`. It
+  can be folded, and if it ends the message, it's shown in place of the frame where the error arose.
+- The signature ignores the wording of messages, and how deep a recursion went.
+- For the signature, an error's type is on the first line of its message that matches `errors`. That
+  can be a log's `SEVERE: …`, or the source line that Node quotes, such as `price: a.b,`.
 - The signature counts each function and file once for each error, library frames included. So names
   that a runtime makes up, such as `$Proxy42`, change it, and so does a stack overflow that strikes
   at another point of its cycle.
-- A signature stays the same from one release to the next, since users store them. The one
-  exception is in the open questions.
+- A signature stays the same from one release to the next, since users store them. It may change to
+  mend a misreading only where it held something that's no function, file or type of error, such as
+  a message, an address or part of a class loader's name.
+- In a Node frame such as `at adds (twice) (/srv/a.js:1:2)`, or a nested eval's, the end of the name
+  is read as part of the file. That's kept for the signature's sake, and prefixes look past it.
+- The group key is made from the types and the places alone. Each list is sorted and has no repeats.
+  If no frame counts, there's no key, and both are empty.
+- Nothing counts for the key from the second heading on. In Go, a heading is a message's line that
+  starts with `goroutine ` and a number other than 0.
+- The places are those of the user's frames, or of every frame if none is theirs. A place leaves out
+  the file's folders, and each part of the function that follows a `$` and has a digit.
+- If a message's line has the format's words for an overflow, only the places that two or more
+  counted frames have are kept, unless there are none such.
+- The types are all those that end in `Error` or `Exception`. A stretch of lines that names none of
+  those, and heads a run of frames, gives its topmost type with a lowercase letter.
