@@ -11,9 +11,11 @@ part proofs/condenser
 
 import ./folding
 import ./formats
+import ./grouping
 import ./layout
 import ./pattern
 import ./pieces
+import ./places
 import ./promises
 import ./signature
 
@@ -24,6 +26,7 @@ pub type Problem = pattern.Problem
 pub type Piece = pieces.Piece
 pub type Kind = pieces.Kind
 pub type Fold = pieces.Fold
+pub type Place = places.Place
 pub type Reason = folding.Reason
 pub type RunLength = folding.RunLength
 
@@ -37,6 +40,7 @@ pub data Condensed {
   pieces: List<Piece>,
   frame_count: Size,  // How many frames the original had.
   signature: Text?,   // 32 hexadecimal digits, or none if no frame was found.
+  places: List<Place> = [],
 }
 
 // A frame is the user's own if its function or its file starts with one of the prefixes in `own`,
@@ -131,6 +135,7 @@ pub fn condense(
     pieces: kept,
     frame_count: entries.count(entry => entry.site is not none),
     signature: signature.of(signature.marks_of(outward), format.order),
+    places: grouping.places_of(entries, rules),
   }
 }
 
