@@ -40,6 +40,7 @@ pub data Condensed {
   pieces: List<Piece>,
   frame_count: Size,  // How many frames the original had.
   signature: Text?,   // 32 hexadecimal digits, or none if no frame was found.
+  types: List<Text> = [],
   places: List<Place> = [],
 }
 
@@ -135,6 +136,7 @@ pub fn condense(
     pieces: kept,
     frame_count: entries.count(entry => entry.site is not none),
     signature: signature.of(signature.marks_of(outward), format.order),
+    types: grouping.types_of(entries, format.order),
     places: grouping.places_of(entries, rules),
   }
 }

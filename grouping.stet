@@ -2,7 +2,7 @@
 // order of the page.
 
 import ./folding { Rules }
-import ./layout { Entry }
+import ./layout { Entry, Order }
 import ./places { Place, place_of }
 
 pub fn places_of(entries: [Entry], rules: Rules) -> List<Place> {
@@ -15,4 +15,28 @@ pub fn places_of(entries: [Entry], rules: Rules) -> List<Place> {
   }
 
   seen.keys().sorted()
+}
+
+pub fn types_of(entries: [Entry], order: Order) -> List<Text> {
+  // There's a stretch on each side of every frame, though most are empty.
+  stretches = entries.split_where(entry => entry.site is not none)
+  without_run = if order == :innermost_first { stretches.size - 1 } else { 0 }
+  var seen = Set<Text>()
+  for at, stretch in stretches {
+    for name in types_in(stretch, at != without_run) { seen.add(name) }
+  }
+
+  seen.keys().sorted()
+}
+
+fn types_in(stretch: [Entry], heads_run: Bool) -> List<Str> {
+  from stretch
+
+  names = stretch.filter_map(entry => entry.error)
+  errors = names.filter(name => name.ends_with("Error") or name.ends_with("Exception"))
+  if not errors.is_empty() or not heads_run { return errors }
+
+  // A name with no lowercase letter is likely to be a log's level, such as ERROR.
+  topmost = names.first_where(name => name.bytes.any(byte => byte is 'a'..='z')) else return []
+  [topmost]
 }

@@ -1,4 +1,4 @@
-import ./condenser { Condensed, Format, condense, java, python }
+import ./condenser { Condensed, Format, Order, condense, java, python }
 
 fn places_in(condensed: Condensed) -> List<Text> {
   condensed.places.map(place => "{place.function} {place.file}")
@@ -42,4 +42,42 @@ test "places have no repeats, and are sorted by bytes, by function and then by f
   trace = "é:a\na b:a\na:z\nZ:z\na:/x/b\na:/y/z"
   expect places_in(condense(trace, Format(["<function>:<file>"]), []))
     == ["Z z", "a b", "a z", "a b a", "é a"]
+}
+
+test "a log's level isn't a type, and doesn't hide one" {
+  expect condense(failed_job, java, each(["com.acme."][..], [])).types == ["java.io.IOException"]
+  expect condense(failed_lookup, python, ["/srv/41/"]).types == ["orm.Missing"]
+}
+
+test "causes that list no frames have types too" {
+  trace = """
+    WARN: retrying
+    com.acme.Refused: twice
+        at com.acme.Job.run(Job.java:5)
+    Caused by: java.net.SocketException: reset
+        ... 1 more
+    Caused by: java.io.EOFException
+        ... 1 more
+    """
+
+  condensed = condense(trace, java, ["com.acme."])
+  expect condensed.types == ["com.acme.Refused", "java.io.EOFException", "java.net.SocketException"]
+  expect places_in(condensed) == ["com.acme.Job.run Job.java"]
+}
+
+// Each word is a line, and a dash is a frame.
+fn types_among(words: Str, order: Order) -> Text {
+  format = Format(["-<function>"], order, errors: ["<error>"])
+  condense(words.replace("-", "-f").replace(" ", "\n"), format, []).types.join(" ")
+}
+
+test "every type that ends in Error or Exception counts once, and others beside it don't" {
+  expect types_among("Oops bError Error - ErrorCode bError - AException Oops", each(Order.all))
+    == "AException Error bError"
+}
+
+test "any other type counts only if it's the topmost with a lowercase letter, and heads a run" {
+  words = "LOG Top Second - - LOG_2 Mid Other - WARN - LOG Last Done"
+  expect types_among(words, :innermost_first) == "Mid Top"
+  expect types_among(words, :innermost_last) == "Last Mid"
 }
