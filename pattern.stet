@@ -25,6 +25,7 @@ pub type Hole =
   | text
   | longest_text
   | number
+  | nonzero
   | arguments
 
 // Matching goes one call deeper for each step, so this is what keeps it within the stack.
@@ -193,18 +194,23 @@ fn Search.untried_ends(edit self, hole: Hole, index: Size, at: Size) -> (Int, In
   // A name can't begin with a digit, or the hour in a log's "12:00:05" would pass for one.
   if hole == :error and not name_starts.has(try @line.get(at)) { return none }
 
-  var end = at
+  var end = at, is_zero = hole == :nonzero
   while end < @line.size and takes(hole, @line[end]) {
-    if not @visit(index, end) { return none }
+    is_zero = is_zero and @line[end] == '0'
+
+    // A <nonzero> that failed from the zeros of "100" may still match from the 1.
+    is_inner_zero = hole == :nonzero and not is_zero and @line[end] == '0'
+    if not is_inner_zero and not @visit(index, end) { return none }
     end += 1
   }
 
+  if is_zero { return none }
   if end > at or hole == :arguments { (end, end) } else { none }
 }
 
 fn takes(hole: Hole, byte: u8) -> Bool {
   match hole {
-    :line | :column | :count | :number => byte.is_digit()
+    :line | :column | :count | :number | :nonzero => byte.is_digit()
     :error => name_characters.has(byte)
     :arguments => byte is not '(' | ')'
     :function | :file | :detail | :text | :longest_text => true
@@ -222,6 +228,6 @@ fn Fields.fill(edit self, hole: Hole, text: Str) {
     :detail => @detail = text
     :error => @error = text
     :count => @count = text
-    :text | :longest_text | :number | :arguments => {}
+    :text | :longest_text | :number | :nonzero | :arguments => {}
   }
 }

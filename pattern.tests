@@ -16,8 +16,14 @@ test "a pattern has to match the whole line" {
 
 test "only the text and arguments holes may be empty" {
   expect fields_of(each("(<text>)", "(<arguments>)"), "()") == Fields {}
-  hole = each("function", "file", "line", "column", "error", "number")
+  hole = each("function", "file", "line", "column", "error", "number", "nonzero")
   expect fields_of("(<{hole}>)", "()") is none
+}
+
+test "a nonzero hole takes any number but 0" {
+  source = each("#<nonzero>", "#<text><nonzero>", "#<longest_text><nonzero>")
+  expect fields_of(source, each("#7", "#100", "#007", "#99999999999999999999")) == Fields {}
+  expect fields_of(source, each("#0", "#000", "#x")) is none
 }
 
 test "an optional part is taken if it can be" {
@@ -65,6 +71,7 @@ table Part       | source: Str {
   longest_text   | "<longest_text>"
   function       | "<function>"
   digit_run      | "<line>"
+  nonzero        | "<nonzero>"
   name_run       | "<error>"
   arguments      | "<arguments>"
   colon          | ":"
@@ -72,23 +79,24 @@ table Part       | source: Str {
   optional_one   | "[1]"
 }
 
-type Symbol = one | colon | letter | parenthesis
+type Symbol = one | zero | colon | letter | parenthesis
 
 // The sizes that a part may have at the start of the line, in the order that they're preferred.
 fn sizes_of(part: Part, line: Str) -> List<Int> {
-  digits = line.bytes.skip(0, "1")
+  digits = line.bytes.skip(0, ascii_set("01"))
   match part {
     :free_text => List.filled_by(line.size + 1, size => size)
     :longest_text => List.filled_by(line.size + 1, size => line.size - size)
     :function => List.filled_by(line.size, size => size + 1)
     :digit_run if digits > 0 => [digits]
-    :name_run if line.starts_with("a") => [line.bytes.skip(0, ascii_set("a1"))]
+    :nonzero if line[..digits].has('1') => [digits]
+    :name_run if line.starts_with("a") => [line.bytes.skip(0, ascii_set("a01"))]
     :arguments => [line.bytes.find_or_end('(')]
     :colon if line.starts_with(":") => [1]
     :optional_colon if line.starts_with(":") => [1, 0]
-    :optional_one if digits > 0 => [1, 0]
+    :optional_one if line.starts_with("1") => [1, 0]
     :optional_colon | :optional_one => [0]
-    :digit_run | :name_run | :colon => []
+    :digit_run | :nonzero | :name_run | :colon => []
   }
 }
 
@@ -109,7 +117,7 @@ type Symbols = List<Symbol> where it.size <= 8
 
 fn check_match(parts: [Part], symbols: [Symbol]) {
   source = parts.map(part => part.source).join("")
-  line = symbols.map(symbol => ["1", ":", "a", "("][Int(symbol)]).join("")
+  line = symbols.map(symbol => ["1", "0", ":", "a", "("][Int(symbol)]).join("")
   expect fields_of(source, line).map(fields => "{fields.function}") == match_slowly(parts, line)
 }
 
@@ -120,8 +128,8 @@ test "remembering failures loses no match" (parts: Parts, symbols: Symbols) {
 test "every pattern of three parts reads every short line as trying all ways does" {
   parts = [each(Part.all), each(Part.all), each(Part.all)]
   for size in 0..=4 {
-    for code in 0..1 << (2 * size) {
-      check_match(parts, List.filled_by(size, at => Symbol.all[(code >> (2 * at)) & 3]))
+    for code in 0..5.pow(size) {
+      check_match(parts, List.filled_by(size, at => Symbol.all[code / 5.pow(at) % 5]))
     }
   }
 }
@@ -132,6 +140,11 @@ test "optional parts that match the same text don't multiply the work" {
 
 test "a run of a name's characters isn't read again from each place in it" {
   expect fields_of("<text><error>: <text>", "a".repeat(500_000)) is none
+}
+
+test "a run of digits isn't read again from each place in it" {
+  digits = each("0".repeat(500_000), "1" + "0".repeat(500_000), "10".repeat(250_000))
+  expect fields_of("{each("<text>", "<longest_text>")}<nonzero>!", digits) is none
 }
 
 // Each of these can begin at many places in a line of ones.
