@@ -113,6 +113,7 @@ pub fn condense(
   decided = folding.decide(outward, rules)
   fates = turned(decided, format.order)
   kept = pieces.gather(entries, fates, format.order)
+  group = grouping.group_of(entries, format.order, rules)
 
   // Without these two steps the search is too long for a user's `stet add` to repeat.
   prove every at in 0..entries.size {
@@ -136,8 +137,8 @@ pub fn condense(
     pieces: kept,
     frame_count: entries.count(entry => entry.site is not none),
     signature: signature.of(signature.marks_of(outward), format.order),
-    types: grouping.types_of(entries, format.order),
-    places: grouping.places_of(entries, rules),
+    types: group.types,
+    places: group.places,
   }
 }
 

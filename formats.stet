@@ -81,4 +81,5 @@ pub const go = Format(
     "runtime.goPanic<text>",
     "runtime.sigpanic",
   ],
+  headings: ["goroutine <nonzero><text>"],  // Goroutine 0 is the runtime's own stack.
 )

@@ -5,7 +5,25 @@ import ./folding { Rules }
 import ./layout { Entry, Order }
 import ./places { Place, place_of }
 
-pub fn places_of(entries: [Entry], rules: Rules) -> List<Place> {
+pub data Group { types: List<Text>, places: List<Place> }
+
+pub fn group_of(entries: [Entry], order: Order, rules: Rules) -> Group {
+  thread = crashed_thread(entries)
+  if thread.all(entry => entry.site is none) { return Group { types: [], places: [] } }
+
+  Group { types: types_of(thread, order), places: places_of(thread, rules) }
+}
+
+// All that comes before the second heading. A runtime prints the thread that crashed first.
+fn crashed_thread(entries: [Entry]) -> [Entry] {
+  from entries
+
+  first = entries.find_where(entry => entry.is_heading) else return entries
+  size = entries[first + 1..].find_where(entry => entry.is_heading) else return entries
+  entries[..first + 1 + size]
+}
+
+fn places_of(entries: [Entry], rules: Rules) -> List<Place> {
   has_own = entries.any(entry => rules.is_own(entry))
   var seen = Set<Place>()
   for entry in entries {
@@ -17,7 +35,7 @@ pub fn places_of(entries: [Entry], rules: Rules) -> List<Place> {
   seen.keys().sorted()
 }
 
-pub fn types_of(entries: [Entry], order: Order) -> List<Text> {
+fn types_of(entries: [Entry], order: Order) -> List<Text> {
   // There's a stretch on each side of every frame, though most are empty.
   stretches = entries.split_where(entry => entry.site is not none)
   without_run = if order == :innermost_first { stretches.size - 1 } else { 0 }

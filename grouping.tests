@@ -1,4 +1,4 @@
-import ./condenser { Condensed, Format, Order, condense, java, python }
+import ./condenser { Condensed, Format, Order, condense, go, java, python }
 
 fn places_in(condensed: Condensed) -> List<Text> {
   condensed.places.map(place => "{place.function} {place.file}")
@@ -80,4 +80,57 @@ test "any other type counts only if it's the topmost with a lowercase letter, an
   words = "LOG Top Second - - LOG_2 Mid Other - WARN - LOG Last Done"
   expect types_among(words, :innermost_first) == "Mid Top"
   expect types_among(words, :innermost_last) == "Last Mid"
+}
+
+test "a trace without frames has no types and no places" {
+  condensed = condense("java.io.IOException: x", java, ["com.acme."])
+  expect condensed.types.is_empty() and condensed.places.is_empty()
+}
+
+const aborted = """
+  SIGABRT: abort
+
+  goroutine 0 [idle]:
+  runtime.futex()
+      /go/src/runtime/sys.s:5 +0x21
+
+  goroutine 7 [running]:
+  main.pay(0x1)
+      /ci/88/pay.go:14 +0x1d
+
+  goroutine 1 [sleep]:
+  main.main()
+      /ci/88/main.go:6 +0x2a
+  """
+
+test "only the goroutine that crashed counts, even if another has the user's only frame" {
+  condensed = condense(aborted, go, ["main."])
+  expect condensed.types.is_empty() and places_in(condensed) == ["main.pay pay.go"]
+  expect places_in(condense(aborted, go, ["main.main"]))
+    == ["main.pay pay.go", "runtime.futex sys.s"]
+}
+
+test "a Go heading has any number but 0, and may have a margin" {
+  (line, is_heading) = each(
+    ("goroutine 10 gp=0xc000002380 m=nil [sleep]:", true),
+    ("goroutine 2", true),
+    ("goroutine 007 [sleep]:", true),
+    ("  | goroutine 1 [sleep]:\r", true),
+    ("goroutine 0 gp=0x5a1 m=1 [idle]:", false),
+    ("goroutine 00 [idle]:", false),
+    ("goroutine running on other thread; stack unavailable", false),
+    ("[originating from goroutine 1]:", false),
+  )
+
+  condensed = condense(aborted.replace("goroutine 1 [sleep]:", line), go, ["main."])
+  expect condensed.places.size == if is_heading { 1 } else { 2 }
+}
+
+test "no type counts from the second heading on, or heads the frames there" {
+  format = Format(["at <function>"], errors: ["<error>:"], headings: ["Thread <number>"])
+  trace = "Thread 0\nOops:\nat f\nLater:\nThread 1\nOtherError:\nat g"
+  expect condense(trace, format, []).types == ["Oops"]
+
+  frameless = condense(trace.replace("at f", "AnError:"), format, [])
+  expect frameless.types.is_empty() and frameless.places.is_empty()
 }

@@ -15,6 +15,7 @@ pub type Format {
   messages: List<LinesPattern>,
   raisers: List<Pattern>,
   omissions: List<Pattern>,
+  headings: List<Pattern>,
 }
 
 type LinesPattern { lines: List<Pattern> } where lines.size >= 1
@@ -24,14 +25,22 @@ pub data Site { function: Str, file: Str, line: Str, column: Str, detail: Str }
 
 // A frame, which has a site, or one line of anything else, which is called a message. The text has
 // its line ends. A message has an `error` if it names a type of error. A buried origin is a
-// frame where an error arose, though it needn't be the innermost of its run.
-pub data Entry { text: Str, site: Site?, error: Str?, is_buried_origin: Bool = false }
+// frame where an error arose, though it needn't be the innermost of its run. A heading is a message
+// that begins a thread.
+pub data Entry {
+  text: Str,
+  site: Site?,
+  error: Str?,
+  is_heading: Bool,
+  is_buried_origin: Bool = false,
+}
 
 // `frames` are tried in order, and one with line breaks describes a frame of several lines. With
 // `has_source_lines`, the lines that follow a frame and are indented further are part of it.
 // `errors` find an error's type in its message, for the signature. No frame or source line begins
 // where one of `messages` matches. `raisers` match the functions that raise an error for their
 // caller, and `omissions` the lines that count the frames which an error shares with its wrapper.
+// `headings` match the line that begins each thread, for the group key.
 pub fn Format.new(
   frames: [Str],
   order: Order = :innermost_first,
@@ -40,6 +49,7 @@ pub fn Format.new(
   messages: [Str] = [],
   raisers: [Str] = [],
   omissions: [Str] = [],
+  headings: [Str] = [],
 ) -> Format fails BadPattern {
   Format {
     frames: frames.map(source => frame_pattern(source)),
@@ -49,6 +59,7 @@ pub fn Format.new(
     messages: messages.map(source => LinesPattern(source)),
     raisers: raisers.map(source => Pattern(source)),
     omissions: omissions.map(source => pattern_with(:count, source, :names_no_count)),
+    headings: headings.map(source => Pattern(content_of(source))),
   }
 }
 
@@ -93,6 +104,7 @@ pub fn entries_of(format: Format, trace: Str) -> List<Entry> {
       text,
       site,
       error: if site is none { error_type(format, text) } else { none },
+      is_heading: site is none and format.is_heading(text),
     })
 
     start = end
@@ -216,6 +228,10 @@ pub fn error_type(format: Format, line: Str) -> Str? {
   }
 
   none
+}
+
+fn Format.is_heading(self, line: Str) -> Bool {
+  @headings.any(heading => heading.read(content_of(line)) is not none)
 }
 
 // Python draws bars down the side of a group of errors.
