@@ -34,6 +34,7 @@ pub const java = Format(
   errors: [`[Exception in thread "<text>" ][Caused by: ][Suppressed: ]<error>[:<text>]`],
   messages: ["at <text> <text> (<arguments>)"],  // Words and a remark, as in "at byte 9 (2:5)".
   omissions: ["... <count> more", "... <count> common frames omitted"],
+  overflows: ["java.lang.StackOverflowError"],
 )
 
 pub const python = Format(
@@ -41,6 +42,7 @@ pub const python = Format(
   order: :innermost_last,
   has_source_lines: true,
   errors: ["<error>[:<text>]"],
+  overflows: ["RecursionError"],
 )
 
 // The last frame is followed by a brace if the error has properties, or a comma if it's in a list.
@@ -62,6 +64,7 @@ pub const node = Format(
   messages: [
     "at [<text> ][(][<number>-<number>-<number>T]<number>:<number>:<number>[)]" + node_end,
   ],
+  overflows: ["Maximum call stack size exceeded"],
 )
 
 const go_place = "\n<file>:<line>[ +0x<text>][ fp=<text>][ pc=<text>]"
@@ -82,4 +85,5 @@ pub const go = Format(
     "runtime.sigpanic",
   ],
   headings: ["goroutine <nonzero><text>"],  // Goroutine 0 is the runtime's own stack.
+  overflows: ["fatal error: stack overflow"],
 )

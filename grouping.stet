@@ -25,14 +25,21 @@ fn crashed_thread(entries: [Entry]) -> [Entry] {
 
 fn places_of(entries: [Entry], rules: Rules) -> List<Place> {
   has_own = entries.any(entry => rules.is_own(entry))
-  var seen = Set<Place>()
+  var seen = Set<Place>(), repeated = Set<Place>()
   for entry in entries {
     site = entry.site else continue
     if has_own and not rules.is_own(entry) { continue }
-    seen.add(place_of(site))
+    place = place_of(site)
+    if not seen.add(place) { repeated.add(place) }
   }
 
-  seen.keys().sorted()
+  // The stack can run out in anything that a cycle calls, so only the cycle says which bug it is.
+  is_overflow = entries.any(entry => entry.tells_of_overflow)
+  if is_overflow and not repeated.is_empty() {
+    repeated.keys().sorted()
+  } else {
+    seen.keys().sorted()
+  }
 }
 
 fn types_of(entries: [Entry], order: Order) -> List<Text> {

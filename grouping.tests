@@ -1,4 +1,4 @@
-import ./condenser { Condensed, Format, Order, condense, go, java, python }
+import ./condenser { Condensed, Format, Order, condense, go, java, node, python }
 
 fn places_in(condensed: Condensed) -> List<Text> {
   condensed.places.map(place => "{place.function} {place.file}")
@@ -133,4 +133,65 @@ test "no type counts from the second heading on, or heads the frames there" {
 
   frameless = condense(trace.replace("at f", "AnError:"), format, [])
   expect frameless.types.is_empty() and frameless.places.is_empty()
+}
+
+const too_deep = """
+  RangeError: Maximum call stack size exceeded
+      at note (/srv/a.js:1:1)
+      at b (/srv/a.js:3:1)
+      at a (/srv/a.js:2:1)
+      at b (/srv/a.js:3:1)
+      at a (/srv/a.js:2:1)
+  """
+
+test "an overflow keeps the places that come up twice, unless there are none" {
+  condensed = condense(too_deep, node, ["/srv/"])
+  expect condensed.types == ["RangeError"] and places_in(condensed) == ["a a.js", "b a.js"]
+
+  other = each(
+    too_deep.replace("Maximum call stack size exceeded", "bad length"),
+    too_deep.lines()[..4].join("\n"),
+  )
+
+  expect places_in(condense(other, node, ["/srv/"])) == ["a a.js", "b a.js", "note a.js"]
+}
+
+test "a place comes up twice even from different lines, and a library's repeats don't count" {
+  trace = """
+    java.lang.StackOverflowError
+    at lib.A.f(A.java:1)
+    at lib.A.f(A.java:1)
+    at my.B.g(B.java:2)
+    at my.B.h$0(B.java:3)
+    """
+
+  expect places_in(condense(trace, java, ["my."])) == ["my.B.g B.java", "my.B.h$ B.java"]
+  expect places_in(condense("{trace}\nat my.B.h$1(B.java:4)", java, ["my."])) == ["my.B.h$ B.java"]
+}
+
+test "the words for an overflow count only in a message of the thread that crashed" {
+  frames = [`File "a", line 1, in f`, `File "a", line 1, in f`, `File "a", line 2, in g`].join("\n")
+  expect condense("{frames}\nRecursionError", python, []).places.size == 1
+  expect condense("{frames}\n  raise RecursionError", python, []).places.size == 2
+
+  crashed = "goroutine 1:\nf()\na:1\nf()\na:1\ng()\na:2\n"
+  expect condense("fatal error: stack overflow\n{crashed}", go, []).places.size == 1
+  expect condense("{crashed}goroutine 2: fatal error: stack overflow", go, []).places.size == 2
+}
+
+test "a format of one's own may have headings and words for an overflow" {
+  frames: List<Str> = ["at <function> <file>:<line>"]
+  trace = [
+    "too deep",
+    "Thread 1",
+    `at app.log C:\x\l.c:1`,
+    `at app.f C:\x\f.c:2`,
+    `at app.f C:\x\f.c:3`,
+    "Thread 2",
+    `at app.log C:\x\l.c:1`,
+  ].join("\n")
+
+  format = Format(frames, headings: ["Thread <number>"], overflows: ["too deep"])
+  expect places_in(condense(trace, format, ["app."])) == ["app.f f.c"]
+  expect places_in(condense(trace, Format(frames), ["app."])) == ["app.f f.c", "app.log l.c"]
 }

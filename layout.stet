@@ -16,6 +16,7 @@ pub type Format {
   raisers: List<Pattern>,
   omissions: List<Pattern>,
   headings: List<Pattern>,
+  overflows: List<Text>,
 }
 
 type LinesPattern { lines: List<Pattern> } where lines.size >= 1
@@ -32,6 +33,7 @@ pub data Entry {
   site: Site?,
   error: Str?,
   is_heading: Bool,
+  tells_of_overflow: Bool,
   is_buried_origin: Bool = false,
 }
 
@@ -40,7 +42,8 @@ pub data Entry {
 // `errors` find an error's type in its message, for the signature. No frame or source line begins
 // where one of `messages` matches. `raisers` match the functions that raise an error for their
 // caller, and `omissions` the lines that count the frames which an error shares with its wrapper.
-// `headings` match the line that begins each thread, for the group key.
+// For the group key, `headings` match the line that begins each thread, and `overflows` are plain
+// words, any of which in a message's line says that the stack overflowed.
 pub fn Format.new(
   frames: [Str],
   order: Order = :innermost_first,
@@ -50,6 +53,7 @@ pub fn Format.new(
   raisers: [Str] = [],
   omissions: [Str] = [],
   headings: [Str] = [],
+  overflows: [Str] = [],
 ) -> Format fails BadPattern {
   Format {
     frames: frames.map(source => frame_pattern(source)),
@@ -60,6 +64,7 @@ pub fn Format.new(
     raisers: raisers.map(source => Pattern(source)),
     omissions: omissions.map(source => pattern_with(:count, source, :names_no_count)),
     headings: headings.map(source => Pattern(content_of(source))),
+    overflows: overflows.map(words => "{words}"),
   }
 }
 
@@ -105,6 +110,7 @@ pub fn entries_of(format: Format, trace: Str) -> List<Entry> {
       site,
       error: if site is none { error_type(format, text) } else { none },
       is_heading: site is none and format.is_heading(text),
+      tells_of_overflow: site is none and format.overflows.any(words => text.contains(words)),
     })
 
     start = end
