@@ -40,6 +40,10 @@ pub data Condensed {
   pieces: List<Piece>,
   frame_count: Size,  // How many frames the original had.
   signature: Text?,   // 32 hexadecimal digits, or none if no frame was found.
+
+  // 32 hexadecimal digits that are made from the two lists alone, or none if no frame counts. These
+  // have defaults so that a caller who builds a result needn't name them.
+  group_key: Text? = none,
   types: List<Text> = [],
   places: List<Place> = [],
 }
@@ -137,6 +141,7 @@ pub fn condense(
     pieces: kept,
     frame_count: entries.count(entry => entry.site is not none),
     signature: signature.of(signature.marks_of(outward), format.order),
+    group_key: group.key,
     types: group.types,
     places: group.places,
   }

@@ -109,6 +109,22 @@ test "the signatures of real traces don't change from one release to the next" {
   expect signature_of(go_trace, go) == "564f8102f5b20ef478bb03136120d082"
 }
 
+fn group_key_of(trace: [u8], format: Format, own: Str) -> Text? {
+  condenser.condense(trace.utf8_lossy(), format, [own]).group_key
+}
+
+// Users store these too. The lists were written out by hand, and hashed by another program.
+test "the group keys of real traces don't change from one release to the next" {
+  expect group_key_of(java_trace, java, "com.acme.") == "febad379ea35aa6efd49c5ce1b28c025"
+  expect group_key_of(python_trace, python, "/srv/shop/") == "8667aec9f898e9717de6dba35398a6ae"
+  expect group_key_of(python_group_trace, python, "/srv/shop/")
+    == "611c5f992adf827387b5d9dcf12c9102"
+  expect group_key_of(python_overflow_trace, python, "/srv/shop/")
+    == "3fd8731aa8f7be2161f97794426d0d71"
+  expect group_key_of(node_trace, node, "/srv/shop/") == "1b051193798b4b85a2396dd977da97f1"
+  expect group_key_of(go_trace, go, "main.") == "39e8a0ddf27505581f5b7d91cb71574f"
+}
+
 // Replaces each number that follows a colon, "line " or "+0x", in frames and messages alike. The
 // new ones are taken in turn from `first` and `others`.
 fn renumbered(trace: [u8], first: u32, others: [u32]) -> List<u8> {
@@ -129,7 +145,10 @@ fn renumbered(trace: [u8], first: u32, others: [u32]) -> List<u8> {
   output
 }
 
-test "renumbering a real trace leaves its signature alone" (first: u32, others: List<u32>) {
+test "renumbering a real trace leaves its signature and its key alone" (
+  first: u32,
+  others: List<u32>,
+) {
   for (trace, format) in [
     (java_trace, java),
     (python_trace, python),
@@ -140,6 +159,8 @@ test "renumbering a real trace leaves its signature alone" (first: u32, others: 
   ] {
     expect renumbered(trace, 0, []) != trace
     expect signature_of(renumbered(trace, first, others), format) == signature_of(trace, format)
+    expect group_key_of(renumbered(trace, first, others), format, "")
+      == group_key_of(trace, format, "")
   }
 }
 

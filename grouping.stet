@@ -1,17 +1,33 @@
 // Works out what reports of one bug have in common, even across deploys. Here a trace is in the
 // order of the page.
+//
+// Users store keys, so a change to the lists or to what's hashed would split their groups.
 
+import codec
+import sha256 { Sha256 }
 import ./folding { Rules }
 import ./layout { Entry, Order }
 import ./places { Place, place_of }
 
-pub data Group { types: List<Text>, places: List<Place> }
+const key_bytes = 16
+
+pub data Group { key: Text?, types: List<Text>, places: List<Place> }
 
 pub fn group_of(entries: [Entry], order: Order, rules: Rules) -> Group {
   thread = crashed_thread(entries)
-  if thread.all(entry => entry.site is none) { return Group { types: [], places: [] } }
+  if thread.all(entry => entry.site is none) { return Group { key: none, types: [], places: [] } }
 
-  Group { types: types_of(thread, order), places: places_of(thread, rules) }
+  types = types_of(thread, order)
+  places = places_of(thread, rules)
+  Group { key: key_of(types, places), types, places }
+}
+
+// No name holds a line break, so different lists are never hashed as the same text.
+pub fn key_of(types: [Text], places: [Place]) -> Text {
+  var hash = Sha256()
+  for name in types { hash.add("type\n{name}\n") }
+  for place in places { hash.add("place\n{place.function}\n{place.file}\n") }
+  codec.hex(hash.digest()[..key_bytes])
 }
 
 // All that comes before the second heading. A runtime prints the thread that crashed first.

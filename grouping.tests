@@ -82,9 +82,9 @@ test "any other type counts only if it's the topmost with a lowercase letter, an
   expect types_among(words, :innermost_last) == "Last Mid"
 }
 
-test "a trace without frames has no types and no places" {
+test "a trace without frames has no key, no types and no places" {
   condensed = condense("java.io.IOException: x", java, ["com.acme."])
-  expect condensed.types.is_empty() and condensed.places.is_empty()
+  expect condensed.group_key is none and condensed.types.is_empty() and condensed.places.is_empty()
 }
 
 const aborted = """
@@ -132,7 +132,7 @@ test "no type counts from the second heading on, or heads the frames there" {
   expect condense(trace, format, []).types == ["Oops"]
 
   frameless = condense(trace.replace("at f", "AnError:"), format, [])
-  expect frameless.types.is_empty() and frameless.places.is_empty()
+  expect frameless.group_key is none and frameless.types.is_empty() and frameless.places.is_empty()
 }
 
 const too_deep = """
@@ -194,4 +194,39 @@ test "a format of one's own may have headings and words for an overflow" {
   format = Format(frames, headings: ["Thread <number>"], overflows: ["too deep"])
   expect places_in(condense(trace, format, ["app."])) == ["app.f f.c"]
   expect places_in(condense(trace, Format(frames), ["app."])) == ["app.f f.c", "app.log l.c"]
+}
+
+fn key_for(trace: Str, format: Format, own: Str) -> Text {
+  condense(trace, format, [own]).group_key else panic("each of these traces has a frame")
+}
+
+test "a key ignores a log's line, library frames and made-up names, but not the type" {
+  same = each(
+    failed_job.replace("ERROR: job failed\n", ""),
+    failed_job.replace("    at java.io.File.open(File.java:1)\n", ""),
+    failed_job.replace("$0", "$3").replace("$$1a2b", "$$9f"),
+  )
+
+  expect same != failed_job
+  expect key_for(same, java, "com.acme.") == key_for(failed_job, java, "com.acme.")
+
+  other = failed_job.replace("java.io.IOException", "java.lang.NullPointerException")
+  expect key_for(other, java, "com.acme.") != key_for(failed_job, java, "com.acme.")
+  expect condense(other, java, []).signature == condense(failed_job, java, []).signature
+}
+
+test "a key ignores the release's folder, where an overflow struck and other goroutines" {
+  expect key_for(failed_lookup.replace("/srv/41/", "/srv/42/"), python, "/srv/42/")
+    == key_for(failed_lookup, python, "/srv/41/")
+
+  lines = too_deep.lines()
+  elsewhere = [0, 3, 2, 3, 2, 3].map(at => lines[at]).join("\n")
+  expect key_for(elsewhere, node, "/srv/") == key_for(too_deep, node, "/srv/")
+  expect key_for(aborted.cut_text("goroutine 1").0, go, "main.") == key_for(aborted, go, "main.")
+}
+
+test "lists that would run together have different keys" {
+  format = Format(["at [<function>]:[<file>]"], errors: ["<error>"])
+  traces = ["at ab:", "at a:b", "at :ab", "at a:\nat b:", "a\nat b:", "a\nat :b", "ab\nat :"]
+  expect Set.of(traces.map(trace => key_for(trace, format, ""))).size == traces.size
 }

@@ -22,5 +22,6 @@ fn main() -> u8 {
   condensed = condenser.condense(trace, format, args[1..].map(arg => arg[..]))
   io.write_stdout(condensed.text)
   Log.line("{condensed.frame_count} frames, signature {condensed.signature else "none"}")
+  Log.line("group key {condensed.group_key else "none"}")
   0
 }
