@@ -228,3 +228,43 @@ test "a trace from each runtime has one signature, whatever its line numbers" (
       == expected_signature(runtime, lines_of(crash.stretches))
   }
 }
+
+// What may change from one deploy to the next. `extra` says how many more library frames go beside
+// each library frame, and `numbers` are the new line numbers.
+data Deploy { numbers: List<u32>, extra: List<Few>, release: u8 }
+
+fn Crash.printed_after(self, runtime: Runtime, deploy: Deploy) -> List<List<Text>> {
+  var printed = @printed(runtime, (at, _) => deploy.numbers.get(at) else (7 * at))
+  for at, line in lines_of(@stretches) {
+    if line is not :library_a | :library_b { continue }
+    printed[at].clear()
+    for index in 0..=(deploy.extra.get(at) else 0) {
+      call = Call { function: "org.other.f{index % 2}", file: "Other{deploy.release}.x" }
+      printed[at].extend(frame_lines(runtime, call, at, @way_at(at + index)))
+    }
+  }
+
+  printed
+}
+
+table overflow_line(runtime: Runtime) -> Str {
+  :java   => "Caused by: java.lang.StackOverflowError"
+  :python => "RecursionError: maximum recursion depth exceeded"
+  :node   => "RangeError: Maximum call stack size exceeded"
+  :go     => "fatal error: stack overflow"
+}
+
+test "a trace from each runtime keeps its group key after a deploy" (drawn: Crash, deploy: Deploy) {
+  // A frame of the user's comes before any of Go's headings, so it counts.
+  crash = Crash { ..drawn, stretches: [Stretch { lines: [:own_b], rounds: 1 }] + drawn.stretches }
+  runtime = each(Runtime.all)
+  lead = each("", "{overflow_line(runtime)}\n")
+  before = lead + crash.text(runtime, crash.printed(runtime, (_, _) => 12))
+  after = lead + crash.text(runtime, crash.printed_after(runtime, deploy))
+
+  folder = "/opt/releases/{deploy.release}/"
+  moved = after.replace("/srv/shop/", folder).replace("C:/my shop/", folder)
+  key = condense(before, format_of(runtime), own).group_key
+  expect key is not none
+  expect condense(moved, format_of(runtime), ["com.acme.", folder, "main."]).group_key == key
+}
