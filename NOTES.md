@@ -59,6 +59,8 @@
   a message, an address or part of a class loader's name.
 - In a Node frame such as `at adds (twice) (/srv/a.js:1:2)`, or a nested eval's, the end of the name
   is read as part of the file. That's kept for the signature's sake, and prefixes look past it.
+  Its place is (`adds`, `a.js`). Where a folder's parentheses get part of it read as the function or
+  as an eval's file, the place has the true ones.
 - The group key is made from the types and the places alone. Each list is sorted and has no repeats.
   If no frame counts, there's no key, and both are empty.
 - Nothing counts for the key from the second heading on. In Go, a heading is a message's line that

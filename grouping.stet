@@ -45,7 +45,7 @@ fn places_of(entries: [Entry], rules: Rules) -> List<Place> {
   for entry in entries {
     site = entry.site else continue
     if has_own and not rules.is_own(entry) { continue }
-    place = place_of(site)
+    place = place_of(site, entry.text)
     if not seen.add(place) { repeated.add(place) }
   }
 

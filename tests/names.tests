@@ -87,3 +87,39 @@ test "frames that differ anywhere in the code that they name aren't repeats, and
     == [:frame, :frame, :frame]
   expect condense(changed[0].repeat(3), format, [""]).pieces.size == 2
 }
+
+// The frame has # for its folder, which ends in a separator.
+fn check_move(frame: Str, format: Format, folder: Str, printed_folder: Str) {
+  before = condense(frame.replace("#", "/srv/shop/"), format, ["/srv/shop/"])
+  after = condense(frame.replace("#", printed_folder), format, [folder])
+  expect before.places.all(place => place.file.starts_with("a."))
+  expect before.group_key is not none and after.group_key == before.group_key
+}
+
+fn node_frame() -> Text {
+  function = each("f", "async", "new", "adds (twice)", "GET /a")
+  frame = each(
+    "#a.js:1:2",
+    "{function} (#a.js:1:2)",
+    "{function} (eval at {function} (#a.js:1:2), <anonymous>:3:4)",
+    "{function} (eval at f (eval at {function} (#a.js:1:2)), <anonymous>:3:4)",
+  )
+
+  "at {each("", "async ", "new ")}{frame}"
+}
+
+test "a Node frame keeps its group key whatever folder it moves to" (name: OddText) {
+  folder = "/srv/{text_of(name)}/"
+  check_move(node_frame(), condenser.node, folder, each(folder, file_url(folder)))
+}
+
+test "a Node frame keeps its group key in a folder that misleads the reading" {
+  folder = each("/srv/app (old)/", `C:\Program Files (x86)\`, "/srv/backup (12:30:45)/")
+  check_move(node_frame(), condenser.node, folder, folder)
+}
+
+test "a Python or Go frame keeps its group key whatever folder it moves to" (name: OddText) {
+  folder = "/srv/{text_of(name)}/"
+  check_move(`File "#a.py", line 1, in f`, condenser.python, folder, folder)
+  check_move("shop.f(0x1)\n\t#a.go:1{each("", " +0x1d")}", condenser.go, folder, folder)
+}
