@@ -16,6 +16,13 @@ fn check(name: Str, trace: Str, frame_count: Int, line_count: Int) {
   }
 }
 
+fn check_group(name: Str, trace: Str, type_count: Int, place_count: Int) {
+  condensed = condense(trace, condenser.java, ["my."])
+  if condensed.types.size != type_count or condensed.places.size != place_count {
+    panic("{name}: {condensed.types.size} types and {condensed.places.size} places")
+  }
+}
+
 fn main() {
   check("a cycle", List.filled_by(frames, at => frame("my", at % 7)).join(""), frames, 8)
   check("library code", List.filled_by(frames, at => frame("lib", at)).join(""), frames, 2)
@@ -32,4 +39,11 @@ fn main() {
   check("a chain", chain.join(""), frames, 3 * errors + 2)
 
   check("a long line that nearly matches", "at " + "a/(b:1".repeat(frames), 0, 1)
+
+  distinct = List.filled_by(frames, at => "Caused by: E{at}Error\n{frame("my", at)}").join("")
+  check_group("types and places that all differ", distinct, frames, frames)
+  overflow = "java.lang.StackOverflowError\n{distinct}{frame("my", 7)}"
+  check_group("an overflow", overflow, frames + 1, 1)
+  check_group("a long message", "Oops: no\n".repeat(frames) + frame("my", 1), 1, 1)
+  check_group("a long name", "at my.A{"$1".repeat(frames)}.f(A.java:1)", 0, 1)
 }
