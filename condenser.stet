@@ -11,6 +11,7 @@ part proofs/condenser
 
 import ./folding
 import ./formats
+import ./group_rules
 import ./grouping
 import ./layout
 import ./pattern
@@ -110,6 +111,20 @@ pub fn condense(
   // proved.stet shows from this that line numbers play no part.
   claim result.signature
     == signature.of(signature.marks_of(turned(original, format.order)), format.order)
+
+  // A claim on `crashed_thread` says that this is all that comes before the second heading.
+  spec thread = grouping.crashed_thread(original)
+  claim (result.group_key is none) == thread.all(entry => entry.site is none)
+  claim if result.group_key is some(key) {
+    key == grouping.key_of(result.types, result.places) and not result.places.is_empty()
+  } else {
+    result.types.is_empty() and result.places.is_empty()
+  }
+
+  claim result.places.strictly_sorted((a, b) => a < b)
+  claim every place: Place {
+    result.places.has(place) == group_rules.is_kept_place(thread, own, place)
+  }
 
   entries = layout.entries_of(format, trace)
   outward = turned(entries, format.order)

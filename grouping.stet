@@ -6,14 +6,29 @@
 import codec
 import sha256 { Sha256 }
 import ./folding { Rules }
+import ./group_rules { comes_up, comes_up_twice, is_kept_place }
 import ./layout { Entry, Order }
 import ./places { Place, place_of }
+import ./promises
 
 const key_bytes = 16
 
 pub data Group { key: Text?, types: List<Text>, places: List<Place> }
 
 pub fn group_of(entries: [Entry], order: Order, rules: Rules) -> Group {
+  spec counted = crashed_thread(entries)
+  claim (result.key is none) == counted.all(entry => entry.site is none)
+  claim if result.key is some(key) {
+    key == key_of(result.types, result.places) and not result.places.is_empty()
+  } else {
+    result.types.is_empty() and result.places.is_empty()
+  }
+
+  claim result.places.strictly_sorted((a, b) => a < b)
+  claim every place: Place {
+    result.places.has(place) == is_kept_place(counted, rules.own, place)
+  }
+
   thread = crashed_thread(entries)
   if thread.all(entry => entry.site is none) { return Group { key: none, types: [], places: [] } }
 
@@ -24,6 +39,8 @@ pub fn group_of(entries: [Entry], order: Order, rules: Rules) -> Group {
 
 // No name holds a line break, so different lists are never hashed as the same text.
 pub fn key_of(types: [Text], places: [Place]) -> Text {
+  claim result.size == 32
+
   var hash = Sha256()
   for name in types { hash.add("type\n{name}\n") }
   for place in places { hash.add("place\n{place.function}\n{place.file}\n") }
@@ -31,31 +48,76 @@ pub fn key_of(types: [Text], places: [Place]) -> Text {
 }
 
 // All that comes before the second heading. A runtime prints the thread that crashed first.
-fn crashed_thread(entries: [Entry]) -> [Entry] {
+pub fn crashed_thread(entries: [Entry]) -> [Entry] {
   from entries
+  claim group_rules.is_crashed_thread(result, entries)
 
   first = entries.find_where(entry => entry.is_heading) else return entries
   size = entries[first + 1..].find_where(entry => entry.is_heading) else return entries
   entries[..first + 1 + size]
 }
 
-fn places_of(entries: [Entry], rules: Rules) -> List<Place> {
-  has_own = entries.any(entry => rules.is_own(entry))
+fn places_of(thread: [Entry], rules: Rules) -> List<Place> {
+  claim result.is_empty() == thread.all(entry => entry.site is none)
+  claim result.strictly_sorted((a, b) => a < b)
+  claim every place: Place { result.has(place) == is_kept_place(thread, rules.own, place) }
+
+  (seen, repeated) = counted_places(thread, rules)
+  prove repeated.is_empty() == not group_rules.has_repeats(thread, rules.own)
+
+  // The stack can run out in anything that a cycle calls, so only the cycle says which bug it is.
+  is_overflow = thread.any(entry => entry.tells_of_overflow)
+  kept = if is_overflow and not repeated.is_empty() { repeated } else { seen }
+  prove every place: Place { kept.has(place) == is_kept_place(thread, rules.own, place) }
+  in_order(kept)
+}
+
+// Returns the places of the frames that count, and those that two or more of them have.
+fn counted_places(thread: [Entry], rules: Rules) -> (Set<Place>, Set<Place>) {
+  claim result.0.is_empty() == thread.all(entry => entry.site is none)
+  claim result.1.is_empty() or not result.0.is_empty()
+  claim every place: Place {
+    result.0.has(place) == comes_up(thread, thread.size, rules.own, place)
+  }
+
+  claim every place: Place {
+    result.1.has(place) == comes_up_twice(thread, thread.size, rules.own, place)
+  }
+
+  has_own = thread.any(entry => rules.is_own(entry))
   var seen = Set<Place>(), repeated = Set<Place>()
-  for entry in entries {
+  for done, entry in thread {
+    invariant seen.is_empty()
+      == every at in 0..done { not group_rules.counts(thread, at, rules.own) }
+    invariant repeated.is_empty() or not seen.is_empty()
+    invariant every place: Place { seen.has(place) == comes_up(thread, done, rules.own, place) }
+    invariant every place: Place {
+      repeated.has(place) == comes_up_twice(thread, done, rules.own, place)
+    }
+
+    prove group_rules.counts(thread, done, rules.own)
+      == (entry.site is not none and (not has_own or promises.is_own(entry, rules.own)))
     site = entry.site else continue
     if has_own and not rules.is_own(entry) { continue }
     place = place_of(site, entry.text)
+    prove every other: Place {
+      group_rules.counts_for(thread, done, rules.own, other) == (other == place)
+    }
+
     if not seen.add(place) { repeated.add(place) }
   }
 
-  // The stack can run out in anything that a cycle calls, so only the cycle says which bug it is.
-  is_overflow = entries.any(entry => entry.tells_of_overflow)
-  if is_overflow and not repeated.is_empty() {
-    repeated.keys().sorted()
-  } else {
-    seen.keys().sorted()
-  }
+  (seen, repeated)
+}
+
+fn in_order<T: Key + Copy + Ordered>(take items: Set<T>) -> List<T> {
+  claim result.strictly_sorted((a, b) => a < b)
+  claim result.is_empty() == (old items).is_empty()
+  claim every item: T { result.has(item) == (old items).has(item) }
+
+  var list = items.into_list()
+  list.sort()
+  list
 }
 
 fn types_of(entries: [Entry], order: Order) -> List<Text> {
@@ -67,7 +129,7 @@ fn types_of(entries: [Entry], order: Order) -> List<Text> {
     for name in types_in(stretch, at != without_run) { seen.add(name) }
   }
 
-  seen.keys().sorted()
+  in_order(seen)
 }
 
 fn types_in(stretch: [Entry], heads_run: Bool) -> List<Str> {

@@ -1,0 +1,60 @@
+// The rules for the group key's two lists, in terms for claims. Nothing here is built. Of the code
+// that it judges, it calls only `place_of`.
+//
+// The entries are in the order of the page.
+
+import ./layout { Entry }
+import ./places { Place, place_of }
+import ./promises { is_own }
+
+// The entry comes before the second heading.
+pub spec fn is_in_thread(entries: [Entry], at: Int) -> Bool {
+  0 <= at < entries.size and every second in 0..at + 1 {
+    every first in 0..second {
+      not (entries[first].is_heading and entries[second].is_heading)
+    }
+  }
+}
+
+// `thread` is all the entries that do.
+pub spec fn is_crashed_thread(thread: [Entry], entries: [Entry]) -> Bool {
+  thread.size <= entries.size
+    and thread == entries[..thread.size]
+    and every at in 0..entries.size { is_in_thread(entries, at) == (at < thread.size) }
+}
+
+pub spec fn counts(thread: [Entry], at: Int, own: [Str]) -> Bool {
+  0 <= at < thread.size
+    and thread[at].site is not none
+    and (is_own(thread[at], own) or not thread.any(entry => is_own(entry, own)))
+}
+
+pub spec fn counts_for(thread: [Entry], at: Int, own: [Str], place: Place) -> Bool {
+  opaque
+  counts(thread, at, own)
+    and thread[at].site is some(site)
+    and place_of(site, thread[at].text) == place
+}
+
+// A frame that counts has this place, and comes before `end`.
+pub spec fn comes_up(thread: [Entry], end: Int, own: [Str], place: Place) -> Bool {
+  any at in 0..end { counts_for(thread, at, own, place) }
+}
+
+pub spec fn comes_up_twice(thread: [Entry], end: Int, own: [Str], place: Place) -> Bool {
+  any at in 0..end {
+    counts_for(thread, at, own, place) and comes_up(thread, at, own, place)
+  }
+}
+
+pub spec fn has_repeats(thread: [Entry], own: [Str]) -> Bool {
+  any place: Place { comes_up_twice(thread, thread.size, own, place) }
+}
+
+pub spec fn is_kept_place(thread: [Entry], own: [Str], place: Place) -> Bool {
+  if thread.any(entry => entry.tells_of_overflow) and has_repeats(thread, own) {
+    comes_up_twice(thread, thread.size, own, place)
+  } else {
+    comes_up(thread, thread.size, own, place)
+  }
+}
