@@ -121,6 +121,13 @@ pub fn condense(
     result.types.is_empty() and result.places.is_empty()
   }
 
+  claim result.types.strictly_sorted((a, b) => a < b)
+  claim if result.group_key is not none {
+    every name: Text {
+      result.types.has(name) == group_rules.has_type(thread, thread.size, format.order, name)
+    }
+  }
+
   claim result.places.strictly_sorted((a, b) => a < b)
   claim every place: Place {
     result.places.has(place) == group_rules.is_kept_place(thread, own, place)

@@ -3,7 +3,7 @@
 //
 // The entries are in the order of the page.
 
-import ./layout { Entry }
+import ./layout { Entry, Order }
 import ./places { Place, place_of }
 import ./promises { is_own }
 
@@ -57,4 +57,46 @@ pub spec fn is_kept_place(thread: [Entry], own: [Str], place: Place) -> Bool {
   } else {
     comes_up(thread, thread.size, own, place)
   }
+}
+
+// Both entries are messages, with no frame between them.
+pub spec fn in_one_stretch(thread: [Entry], one: Int, other: Int) -> Bool {
+  0 <= one < thread.size
+    and 0 <= other < thread.size
+    and every at in min(one, other)..max(one, other) + 1 { thread[at].site is none }
+}
+
+// The entry's stretch has a frame next to it on the outer side.
+pub spec fn heads_run(thread: [Entry], at: Int, order: Order) -> Bool {
+  any frame in 0..thread.size {
+    thread[frame].site is not none and (frame > at) == (order == :innermost_first)
+  }
+}
+
+pub spec fn names_error(entry: Entry) -> Bool {
+  entry.error is some(name) and (name.ends_with("Error") or name.ends_with("Exception"))
+}
+
+pub spec fn names_lowercase(entry: Entry) -> Bool {
+  entry.error is some(name) and name.bytes.any(byte => 'a' <= byte <= 'z')
+}
+
+// The type that this message names counts.
+pub spec fn gives_type(thread: [Entry], at: Int, order: Order) -> Bool {
+  opaque
+  0 <= at < thread.size
+    and thread[at].site is none
+    and (names_error(thread[at])
+      or (names_lowercase(thread[at])
+        and heads_run(thread, at, order)
+        and every other in 0..thread.size {
+          if in_one_stretch(thread, at, other) {
+            not names_error(thread[other]) and not (other < at and names_lowercase(thread[other]))
+          }
+        }))
+}
+
+// A message before `end` gives this type.
+pub spec fn has_type(thread: [Entry], end: Int, order: Order, name: Str) -> Bool {
+  any at in 0..min(end, thread.size) { gives_type(thread, at, order) and thread[at].error == name }
 }

@@ -3,10 +3,14 @@
 //
 // Users store keys, so a change to the lists or to what's hashed would split their groups.
 
+part proofs/grouping
+
 import codec
 import sha256 { Sha256 }
 import ./folding { Rules }
-import ./group_rules { comes_up, comes_up_twice, is_kept_place }
+import ./group_rules {
+  comes_up, comes_up_twice, has_type, is_kept_place, names_error, names_lowercase,
+}
 import ./layout { Entry, Order }
 import ./places { Place, place_of }
 import ./promises
@@ -22,6 +26,13 @@ pub fn group_of(entries: [Entry], order: Order, rules: Rules) -> Group {
     key == key_of(result.types, result.places) and not result.places.is_empty()
   } else {
     result.types.is_empty() and result.places.is_empty()
+  }
+
+  claim result.types.strictly_sorted((a, b) => a < b)
+  claim if result.key is not none {
+    every name: Text {
+      result.types.has(name) == has_type(counted, counted.size, order, name)
+    }
   }
 
   claim result.places.strictly_sorted((a, b) => a < b)
@@ -120,26 +131,59 @@ fn in_order<T: Key + Copy + Ordered>(take items: Set<T>) -> List<T> {
   list
 }
 
-fn types_of(entries: [Entry], order: Order) -> List<Text> {
-  // There's a stretch on each side of every frame, though most are empty.
-  stretches = entries.split_where(entry => entry.site is not none)
-  without_run = if order == :innermost_first { stretches.size - 1 } else { 0 }
-  var seen = Set<Text>()
-  for at, stretch in stretches {
-    for name in types_in(stretch, at != without_run) { seen.add(name) }
+fn types_of(thread: [Entry], order: Order) -> List<Text> {
+  claim result.strictly_sorted((a, b) => a < b)
+  claim every name: Text {
+    result.has(name) == has_type(thread, thread.size, order, name)
+  }
+
+  var seen = Set<Text>(), start = 0
+  while start < thread.size {
+    invariant start == 0 or start > thread.size or thread[start - 1].site is not none
+    invariant every name: Text { seen.has(name) == has_type(thread, start, order, name) }
+
+    // Between two frames of a run, the stretch is empty.
+    rest = thread[start..]
+    end = start + (rest.find_where(entry => entry.site is not none) else rest.size)
+    heads_run = if order == :innermost_first { end < thread.size } else { start > 0 }
+    add_types(thread[start..end], heads_run, edit seen)
+    proof stretch_gives(thread, start, end, order)
+    start = end + 1
   }
 
   in_order(seen)
 }
 
-fn types_in(stretch: [Entry], heads_run: Bool) -> List<Str> {
-  from stretch
+fn add_types(stretch: [Entry], heads_run: Bool, edit types: Set<Text>) {
+  claim every name: Text {
+    types.has(name)
+      == ((old types).has(name) or any at in 0..stretch.size {
+        gives_in(stretch, at, heads_run) and stretch[at].error == name
+      })
+  }
 
-  names = stretch.filter_map(entry => entry.error)
-  errors = names.filter(name => name.ends_with("Error") or name.ends_with("Exception"))
-  if not errors.is_empty() or not heads_run { return errors }
+  var has_error = false
+  for done, entry in stretch {
+    invariant has_error == any at in 0..done { names_error(stretch[at]) }
+    invariant every name: Text {
+      types.has(name)
+        == ((old types).has(name)
+          or any at in 0..done { names_error(stretch[at]) and stretch[at].error == name })
+    }
+
+    if entry.error is some(name) and (name.ends_with("Error") or name.ends_with("Exception")) {
+      types.add(name)
+      has_error = true
+    }
+  }
+
+  if has_error or not heads_run { return }
 
   // A name with no lowercase letter is likely to be a log's level, such as ERROR.
-  topmost = names.first_where(name => name.bytes.any(byte => byte is 'a'..='z')) else return []
-  [topmost]
+  for entry in stretch {
+    if entry.error is some(name) and name.bytes.any(byte => byte is 'a'..='z') {
+      types.add(name)
+      return
+    }
+  }
 }
