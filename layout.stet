@@ -94,6 +94,9 @@ pub fn entries_of(format: Format, trace: Str) -> List<Entry> {
   from trace
   claim result.flat_map(entry => entry.text.bytes) == trace
   claim every at in 0..result.size - 1 { result[at].text.ends_with("\n") }
+  claim every entry in result {
+    entry.site is none or not (entry.is_heading or entry.tells_of_overflow)
+  }
 
   var entries = List<Entry>(), start = 0
   while start < trace.size {

@@ -1,7 +1,16 @@
 // The rules that compare two calls.
 
+part proofs/proved
+
 import ./condenser { Format, RunLength, condense }
-import ./layout { Entry, entries_of }
+import ./group_rules {
+  comes_up, comes_up_twice, counts_for, gives_type, has_repeats, has_type, heads_run,
+  in_one_stretch, is_kept_place,
+}
+import ./grouping { crashed_thread }
+import ./layout { Entry, Order, entries_of }
+import ./places { Place, place_of }
+import ./promises { is_own }
 
 // Two traces have one signature if they're read as the same functions, files and types of error,
 // whatever their line numbers and columns, and whatever gets folded.
@@ -31,5 +40,73 @@ spec fn names_the_same(entry: Entry, other: Entry) -> Bool {
       and site.file == other_site.file
   } else {
     other.site is none and entry.error == other.error
+  }
+}
+
+// Once a frame of the user's counts, two traces have one group key if their crashed threads are
+// read alike, even if the second has `added` more library frames at `gap`, beside a frame.
+pub proof fn key_survives_a_deploy(
+  format: Format,
+  trace: Str,
+  own: [Str],
+  run: RunLength,
+  other_trace: Str,
+  other_own: [Str],
+  other_run: RunLength,
+  gap: Size,
+  added: Size,
+) {
+  spec thread = crashed_thread(entries_of(format, trace))
+  spec other = crashed_thread(entries_of(format, other_trace))
+
+  require thread.any(entry => is_own(entry, own))
+  require is_deployed(thread, own, other, other_own, gap, added)
+
+  claim condense(trace, format, own, run).group_key
+    == condense(other_trace, format, other_own, other_run).group_key
+
+  same_places(thread, own, other, other_own, gap, added)
+  same_types(thread, own, other, other_own, gap, added, format.order)
+  spec before = condense(trace, format, own, run)
+  spec after = condense(other_trace, format, other_own, other_run)
+  prove before.group_key is not none and after.group_key is not none
+  same_members_sorted(before.places, after.places, (a, b) => a < b)
+  same_members_sorted(before.types, after.types, (a, b) => a < b)
+}
+
+spec fn is_deployed(
+  thread: [Entry],
+  own: [Str],
+  other: [Entry],
+  other_own: [Str],
+  gap: Int,
+  added: Int,
+) -> Bool {
+  0 <= gap <= thread.size
+    and added >= 0
+    and other.size == thread.size + added
+    and (thread.get(gap - 1)?.site is not none or thread.get(gap)?.site is not none)
+    and every at in gap..gap + added {
+      other[at].site is not none and not is_own(other[at], other_own)
+    }
+    and every at in 0..thread.size {
+      is_alike(thread[at], own, other[moved(at, gap, added)], other_own)
+    }
+}
+
+spec fn moved(at: Int, gap: Int, added: Int) -> Int {
+  if at < gap { at } else { at + added }
+}
+
+// Nothing is asked of a library's frame, nor of any frame's line and column.
+spec fn is_alike(entry: Entry, own: [Str], other: Entry, other_own: [Str]) -> Bool {
+  if entry.site is some(site) {
+    other.site is some(other_site)
+      and is_own(entry, own) == is_own(other, other_own)
+      and (not is_own(entry, own) or place_of(site, entry.text) == place_of(other_site, other.text))
+  } else {
+    other.site is none
+      and entry.error == other.error
+      and entry.tells_of_overflow == other.tells_of_overflow
   }
 }

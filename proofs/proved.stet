@@ -1,0 +1,168 @@
+// Carries the rules for places and types across a deploy.
+
+part of proved
+
+// Where an entry was before the deploy. It means nothing for one that was added.
+spec fn moved_from(at: Int, gap: Int, added: Int) -> Int {
+  if at < gap { at } else { at - added }
+}
+
+proof fn same_frames_count(
+  thread: [Entry],
+  own: [Str],
+  other: [Entry],
+  other_own: [Str],
+  gap: Int,
+  added: Int,
+  place: Place,
+) {
+  require is_deployed(thread, own, other, other_own, gap, added)
+  require thread.any(entry => is_own(entry, own))
+  claim every at in 0..thread.size {
+    counts_for(thread, at, own, place) == counts_for(other, moved(at, gap, added), other_own, place)
+  }
+
+  claim every at in gap..gap + added { not counts_for(other, at, other_own, place) }
+
+  prove other.any(entry => is_own(entry, other_own))
+}
+
+proof fn same_repeats(
+  thread: [Entry],
+  own: [Str],
+  other: [Entry],
+  other_own: [Str],
+  gap: Int,
+  added: Int,
+  place: Place,
+) {
+  require is_deployed(thread, own, other, other_own, gap, added)
+  require thread.any(entry => is_own(entry, own))
+  claim comes_up(thread, thread.size, own, place) == comes_up(other, other.size, other_own, place)
+  claim comes_up_twice(thread, thread.size, own, place)
+    == comes_up_twice(other, other.size, other_own, place)
+
+  same_frames_count(thread, own, other, other_own, gap, added, place)
+  prove every at in 0..other.size {
+    if counts_for(other, at, other_own, place) {
+      counts_for(thread, moved_from(at, gap, added), own, place)
+    }
+  }
+}
+
+proof fn same_places(
+  thread: [Entry],
+  own: [Str],
+  other: [Entry],
+  other_own: [Str],
+  gap: Int,
+  added: Int,
+) {
+  require is_deployed(thread, own, other, other_own, gap, added)
+  require thread.any(entry => is_own(entry, own))
+  require every entry in thread { entry.site is none or not entry.tells_of_overflow }
+  require every entry in other { entry.site is none or not entry.tells_of_overflow }
+  claim every place: Place {
+    is_kept_place(thread, own, place) == is_kept_place(other, other_own, place)
+  }
+
+  prove every place: Place {
+    comes_up(thread, thread.size, own, place) == comes_up(other, other.size, other_own, place)
+      and comes_up_twice(thread, thread.size, own, place)
+        == comes_up_twice(other, other.size, other_own, place)
+  } by {
+    same_repeats(thread, own, other, other_own, gap, added, place)
+  }
+
+  prove every at in 0..other.size {
+    if other[at].tells_of_overflow { thread[moved_from(at, gap, added)].tells_of_overflow }
+  }
+
+  prove thread.any(entry => entry.tells_of_overflow) == other.any(entry => entry.tells_of_overflow)
+  prove has_repeats(thread, own) == has_repeats(other, other_own)
+}
+
+proof fn same_stretch(
+  thread: [Entry],
+  own: [Str],
+  other: [Entry],
+  other_own: [Str],
+  gap: Int,
+  added: Int,
+  one: Int,
+  two: Int,
+) {
+  require is_deployed(thread, own, other, other_own, gap, added)
+  require 0 <= one < thread.size, 0 <= two < thread.size
+  claim in_one_stretch(thread, one, two)
+    == in_one_stretch(other, moved(one, gap, added), moved(two, gap, added))
+
+  prove every at in 0..other.size {
+    gap <= at < gap + added
+      or (other[at].site is none) == (thread[moved_from(at, gap, added)].site is none)
+  }
+}
+
+proof fn same_type(
+  thread: [Entry],
+  own: [Str],
+  other: [Entry],
+  other_own: [Str],
+  gap: Int,
+  added: Int,
+  order: Order,
+  at: Int,
+) {
+  require is_deployed(thread, own, other, other_own, gap, added)
+  require 0 <= at < thread.size
+  claim gives_type(thread, at, order) == gives_type(other, moved(at, gap, added), order)
+
+  if thread[at].site is not none { return }
+  spec to = moved(at, gap, added)
+  prove every two in 0..thread.size {
+    in_one_stretch(thread, at, two) == in_one_stretch(other, to, moved(two, gap, added))
+  } by {
+    same_stretch(thread, own, other, other_own, gap, added, at, two)
+  }
+
+  prove every two in 0..other.size {
+    gap <= two < gap + added
+      or (other[two].site is none) == (thread[moved_from(two, gap, added)].site is none)
+  }
+
+  prove heads_run(thread, at, order) == heads_run(other, to, order)
+  prove every two in 0..other.size {
+    if in_one_stretch(other, to, two) {
+      in_one_stretch(thread, at, moved_from(two, gap, added))
+        and other[two].error == thread[moved_from(two, gap, added)].error
+    }
+  }
+}
+
+proof fn same_types(
+  thread: [Entry],
+  own: [Str],
+  other: [Entry],
+  other_own: [Str],
+  gap: Int,
+  added: Int,
+  order: Order,
+) {
+  require is_deployed(thread, own, other, other_own, gap, added)
+  claim every name: Text {
+    has_type(thread, thread.size, order, name) == has_type(other, other.size, order, name)
+  }
+
+  prove every at in 0..thread.size {
+    gives_type(thread, at, order) == gives_type(other, moved(at, gap, added), order)
+  } by {
+    same_type(thread, own, other, other_own, gap, added, order, at)
+  }
+
+  prove every at in 0..other.size {
+    if gives_type(other, at, order) {
+      gives_type(thread, moved_from(at, gap, added), order)
+        and other[at].error == thread[moved_from(at, gap, added)].error
+    }
+  }
+}
