@@ -74,13 +74,10 @@ fn places_of(thread: [Entry], rules: Rules) -> List<Place> {
   claim every place: Place { result.has(place) == is_kept_place(thread, rules.own, place) }
 
   (seen, repeated) = counted_places(thread, rules)
-  prove repeated.is_empty() == not group_rules.has_repeats(thread, rules.own)
 
   // The stack can run out in anything that a cycle calls, so only the cycle says which bug it is.
   is_overflow = thread.any(entry => entry.tells_of_overflow)
-  kept = if is_overflow and not repeated.is_empty() { repeated } else { seen }
-  prove every place: Place { kept.has(place) == is_kept_place(thread, rules.own, place) }
-  in_order(kept)
+  in_order(if is_overflow and not repeated.is_empty() { repeated } else { seen })
 }
 
 // Returns the places of the frames that count, and those that two or more of them have.

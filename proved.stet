@@ -4,8 +4,7 @@ part proofs/proved
 
 import ./condenser { Format, RunLength, condense }
 import ./group_rules {
-  comes_up, comes_up_twice, counts_for, gives_type, has_repeats, has_type, heads_run,
-  in_one_stretch, is_kept_place,
+  comes_up, comes_up_twice, counts_for, gives_type, has_type, in_one_stretch, is_kept_place,
 }
 import ./grouping { crashed_thread }
 import ./layout { Entry, Order, entries_of }

@@ -22,11 +22,4 @@ proof fn stretch_gives(thread: [Entry], start: Int, end: Int, order: Order) {
   }
 
   claim not group_rules.gives_type(thread, end, order)
-
-  prove every at in start..end { group_rules.heads_run(thread, at, order) == heads_run }
-  prove every at in start..end {
-    every other in 0..thread.size {
-      group_rules.in_one_stretch(thread, at, other) == (start <= other < end)
-    }
-  }
 }

@@ -23,8 +23,6 @@ proof fn same_frames_count(
   }
 
   claim every at in gap..gap + added { not counts_for(other, at, other_own, place) }
-
-  prove other.any(entry => is_own(entry, other_own))
 }
 
 proof fn same_repeats(
@@ -77,30 +75,6 @@ proof fn same_places(
   prove every at in 0..other.size {
     if other[at].tells_of_overflow { thread[moved_from(at, gap, added)].tells_of_overflow }
   }
-
-  prove thread.any(entry => entry.tells_of_overflow) == other.any(entry => entry.tells_of_overflow)
-  prove has_repeats(thread, own) == has_repeats(other, other_own)
-}
-
-proof fn same_stretch(
-  thread: [Entry],
-  own: [Str],
-  other: [Entry],
-  other_own: [Str],
-  gap: Int,
-  added: Int,
-  one: Int,
-  two: Int,
-) {
-  require is_deployed(thread, own, other, other_own, gap, added)
-  require 0 <= one < thread.size, 0 <= two < thread.size
-  claim in_one_stretch(thread, one, two)
-    == in_one_stretch(other, moved(one, gap, added), moved(two, gap, added))
-
-  prove every at in 0..other.size {
-    gap <= at < gap + added
-      or (other[at].site is none) == (thread[moved_from(at, gap, added)].site is none)
-  }
 }
 
 proof fn same_type(
@@ -119,18 +93,12 @@ proof fn same_type(
 
   if thread[at].site is not none { return }
   spec to = moved(at, gap, added)
-  prove every two in 0..thread.size {
-    in_one_stretch(thread, at, two) == in_one_stretch(other, to, moved(two, gap, added))
-  } by {
-    same_stretch(thread, own, other, other_own, gap, added, at, two)
-  }
 
   prove every two in 0..other.size {
     gap <= two < gap + added
       or (other[two].site is none) == (thread[moved_from(two, gap, added)].site is none)
   }
 
-  prove heads_run(thread, at, order) == heads_run(other, to, order)
   prove every two in 0..other.size {
     if in_one_stretch(other, to, two) {
       in_one_stretch(thread, at, moved_from(two, gap, added))
