@@ -61,13 +61,3 @@
   is read as part of the file. That's kept for the signature's sake, and prefixes look past it.
   Its place is (`adds`, `a.js`). Where a folder's parentheses get part of it read as the function or
   as an eval's file, the place has the true ones.
-- The group key is made from the types and the places alone. Each list is sorted and has no repeats.
-  If no frame counts, there's no key, and both are empty.
-- Nothing counts for the key from the second heading on. In Go, a heading is a message's line that
-  starts with `goroutine ` and a number other than 0.
-- The places are those of the user's frames, or of every frame if none is theirs. A place leaves out
-  the file's folders, and each part of the function that follows a `$` and has a digit.
-- If a message's line has the format's words for an overflow, only the places that two or more
-  counted frames have are kept, unless there are none such.
-- The types are all those that end in `Error` or `Exception`. A stretch of lines that names none of
-  those, and heads a run of frames, gives its topmost type with a lowercase letter.

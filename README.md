@@ -1,7 +1,8 @@
 # condenser
 A Stet package that shortens stack traces. It folds recursion, long runs of library frames and tails
 that an error shares with its cause, and keeps your own code in view. It also gives each trace a
-signature that ignores line numbers, for grouping reports of the same crash.
+signature that ignores line numbers, and a group key that also survives a deploy, for grouping
+reports of the same crash.
 
 Add it with `stet add DIR local/condenser`, where DIR is this folder.
 
@@ -13,7 +14,7 @@ fn main() {
   trace = io.read_stdin().utf8_lossy()
   short = condenser.condense(trace, condenser.java, own: ["com.acme."])
   Console.print(short.text)
-  if short.signature is some(signature) { Console.print(signature) }
+  if short.group_key is some(key) { Console.print(key) }
 }
 ```
 
@@ -26,14 +27,15 @@ Exception in thread "main" java.lang.StackOverflowError
 	... 1022 frames repeating the 2 above
 ```
 
-To try it on a trace, build the demo:
+To try it on a trace, build the demo, which prints the signature and the key on standard error:
 
     stet build demo/main.stet -o tmp/demo
     tmp/demo java com.acme. < fixtures/java.txt
 
 ## What you get
-`condense(trace, format, own, min_library_run = 3)` accepts any text. A million frames take a second
-or two, and about 400 MB. Any other line takes nearly as much memory as a frame, even a blank one.
+`condense(trace, format, own, min_library_run = 3)` accepts any text. A million frames take one to
+three seconds, and 300 to 650 MB, depending on how many differ. Any other line takes nearly as much
+memory as a frame, even a blank one.
 
 | Field | What it holds |
 |-|-|
@@ -41,6 +43,9 @@ or two, and about 400 MB. Any other line takes nearly as much memory as a frame,
 | `pieces` | The same in parts, each with its `text`, its `frame_count()` and its `kind`: `:message`, `:frame` or `:fold(fold)`. |
 | `frame_count` | How many frames were found. If it's 0, check the format. |
 | `signature` | 32 hexadecimal digits, or none if no frame was found. It depends on the errors' types and the frames' functions and files, and not on `own`. |
+| `group_key` | 32 hexadecimal digits, or none if no frame counts. It's made from the next two and nothing else. |
+| `types` | The types of error that count, sorted by bytes, with no repeats. |
+| `places` | The places that count, each a `function` and a `file`, sorted by bytes in that order, with no repeats. |
 
 | A fold's line | `fold.reason` | What it hides |
 |-|-|-|
@@ -61,6 +66,34 @@ since that's how an ES module's URL spells it.
 | `condenser.python` | `/srv/shop/src/` | |
 | `condenser.node` | `/srv/shop/src/` | `file://`, `async` and `new` |
 | `condenser.go` | `main.` or `acme.com/shop` | `created by` |
+
+## The group key
+The signature changes with a release's folder, with library frames, and with where an overflow
+struck. Once a frame of yours counts, the key stays the same when line numbers change, when your
+code moves to another folder and your prefixes with it, and when library frames are renamed or more
+are put beside them. It also stays the same from one release of this package to the next. To see why
+two keys differ, compare `types` and `places`. If no frame counts, there's no key, and both are
+empty.
+
+- **Threads.** Nothing counts from the second heading on. In `go`, a heading is a message's line
+  that starts with `goroutine ` and a number other than 0. The other built-in formats have none.
+- **Places.** Your own frames count, shown or folded. If none is yours, every frame counts. A place
+  is the frame's function and file. Of the file, only what follows the last `/` or `\` is kept. In
+  the function, the text after each `$`, up to the next `$` or `.` or the end, is dropped if it has
+  a digit, so `Job.lambda$run$0` becomes `Job.lambda$run$`.
+- **Overflows.** If a message's line contains the format's words for an overflow, only the places
+  that two or more counted frames have are kept, unless there are none such. The words are
+  `java.lang.StackOverflowError` in `java`, `RecursionError` in `python`,
+  `Maximum call stack size exceeded` in `node`, and `fatal error: stack overflow` in `go`.
+- **Types.** In each stretch of lines with no frame among them, every type whose name ends in
+  `Error` or `Exception` counts. If there's none, and the stretch heads a run of frames, its topmost
+  type with a letter from a to z counts, which passes over a log's `ERROR:`. It heads the run just
+  below it, or the one just above where the innermost frame comes last. `go` names no types.
+
+These rules are guesses, and have limits:
+- The key depends on your prefixes, so changing which frames are yours can change it.
+- A cycle that isn't listed twice can still split a group, as in Node, which lists ten frames.
+- Two bugs with the same types and places share a key, such as two in one function.
 
 ## Describing another format
 ```stet
@@ -83,6 +116,7 @@ patterns narrow: a line of a message that matches one counts as a frame, unless 
 | `<text>` | Any text or none, which is ignored. |
 | `<longest_text>` | The same, but as much as lets the rest match, as in `[<longest_text>/]<function>`. |
 | `<number>` | Digits that are ignored, such as a frame's position. |
+| `<nonzero>` | The same, but not if they're all 0. |
 | `<arguments>` | All the text up to the next parenthesis, which is ignored. |
 | `<error>` | An error's type, such as `java.io.IOException`. It's for `errors`. |
 | `<count>` | Digits that count frames. It's for `omissions`. |
@@ -96,11 +130,15 @@ If any other hole is filled twice in a frame, only one of its texts is kept.
 holes, optional parts and stretches of text. `Format` also takes:
 - `order: :innermost_last`, if the frame where an error arose is printed last, as in Python.
 - `has_source_lines: true`, if lines that are indented further than a frame belong to it.
-- `errors: ["<error>: <text>"]`, to put each error's type in the signature.
+- `errors: ["<error>: <text>"]`, to put each error's type in the signature and the group key.
 - `messages: ["at <number>:<number>"]`, for lines that match a frame's pattern but aren't frames.
 - `raisers: ["panic"]`, for functions that raise an error for their caller, which is then shown.
 - `omissions: ["... <count> more"]`, for lines that stand for frames which the error's wrapper
   lists. If they're all of the error's frames, the one where it arose is shown in the wrapper.
+- `headings: ["Thread <number>"]`, for the line that begins each thread. The group key takes the
+  first thread for the one that crashed.
+- `overflows: ["too deep"]`, for words that say that the stack overflowed. These are plain text, not
+  patterns, and any of them may be anywhere in a message's line.
 
 ## What's proved
 For every trace, format and list of prefixes:
@@ -122,10 +160,19 @@ For every trace, format and list of prefixes:
 - **The signature ignores line numbers.** Two traces have the same one if they're read as the same
   functions, files and types of error, in the same places. `own` and `min_library_run` don't change
   it, and it's none just when no frame was found.
+- **`types` and `places` are just what the rules above give** for the lines as they were read,
+  sorted and with no repeats. Working out one frame's place is only tested.
+- **The group key is made from those two lists alone.** It's none, and they're empty, just when no
+  frame comes before the second heading.
+- **A deploy leaves the key alone,** once a frame of yours counts. Two crashed threads have the same
+  key if their messages are read alike, and the same frames are yours and have the same places. Line
+  numbers and library frames' names may differ, and one may have an extra run of library frames
+  beside any frame. That a move to another folder leaves a frame's place alone is only tested.
 - **`condense` and `Format` never panic, and always end,** given enough memory, and stack for 256
   nested calls. So a program with `must not panic` and `must terminate` can call `condense`.
 
-The claims are on `condense` and `entries_of`, and in proved.stet. promises.stet defines their terms.
+The claims are on `condense`, `entries_of` and `crashed_thread`, and in proved.stet. promises.stet
+and group_rules.stet define their terms.
 
 ## What's only tested
 - **Reading a trace:** which lines are frames, and their functions, files, lines and types of error.
@@ -142,6 +189,11 @@ The claims are on `condense` and `entries_of`, and in proved.stet. promises.stet
 - **The rest of a fold's line:** the words after its count, and which margin and line end it has.
 - **The signature's value,** and that different crashes get different ones. It's pinned for a real
   trace in each format.
+- **What the key starts from:** which lines are headings or tell of an overflow, and each frame's
+  place. tests/keys.tests compares generated traces with a plain model of the key's rules. Generated
+  crashes in each format are also renumbered, moved to other folders and given other library frames.
+- **The key's value,** and that different lists get different ones. It's pinned for a real trace in
+  each format.
 - **Time.** test/large.stet condenses traces of 300,000 frames, and generated patterns are tried on
   long lines that nearly match.
 
