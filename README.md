@@ -34,7 +34,7 @@ To try it on a trace, build the demo, which prints the signature and the key on 
 
 ## What you get
 `condense(trace, format, own, min_library_run = 3)` accepts any text. A million frames take one to
-three seconds, and 300 to 650 MB, depending on how many differ. Any other line takes nearly as much
+three seconds, and 300 to 600 MB, depending on how many differ. Any other line takes nearly as much
 memory as a frame, even a blank one.
 
 | Field | What it holds |
