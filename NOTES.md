@@ -1,9 +1,14 @@
 # Notes
 
 ## Open questions
-- **May a heading have a margin?** The ticket says that it "starts with `goroutine `". Spaces, tabs
-  and `|` before it are passed over, as on every other line, so a dump that a log has indented keeps
-  its key. A stack that's quoted in a panic's message then counts as the first thread.
+- **Does a library folder count if it's part of a prefix?** I took it that it doesn't. The project
+  doesn't keep such a folder, and rule 7 would break when it moves to `/usr/lib/node_modules/shop/`.
+  Where several prefixes match a path, the longest decides, so `/srv/shop/node_modules/@acme/`
+  beside `/srv/shop/` keeps those packages the user's.
+- **What if a frame is the user's only by its function,** as with `main.`? Nothing then says where
+  the project's folder begins, so by rule 7 a name in its path isn't enough. The folder has to be in
+  the function's package too, past the prefix, as in Go's `acme.com/shop/vendor/orm.Get`. With a
+  prefix for the project's folder as well, the path alone decides.
 
 ## Rules that must always hold
 1. The frames shown and the folded counts add up to the number of frames that I passed in.
@@ -16,6 +21,9 @@
    moves to another folder and my prefixes with it, and when library frames are renamed or more are
    put beside them.
 8. A group key stays the same from one release to the next.
+9. With no library folders named, every result is as it was before there were any, and calls that
+   users have written keep working.
+10. The names of library folders never change the signature or the number of frames.
 
 ## Other rules
 - The original number of frames is the number that the trace lists. Lines such as `... 23 more` and
@@ -39,7 +47,16 @@
 - Repeats of library frames alone count as recursion if they come up four more times, on average.
   The frames that recursed are then shown once. Shallower ones are ordinary library frames.
 - An empty list of prefixes makes every frame a library's, and an empty prefix makes every frame the
-  user's.
+  user's, apart from those with a library folder anywhere in their path.
+- A file that the project keeps in a library folder, at any depth, is a dependency's. Its frames are
+  library frames, for folding and for the key, even if a prefix matches their function too. An eval
+  belongs to the file that called it.
+- A folder that a prefix ends in, or ends partway through, is the project's own. A folder that the
+  path leaves again by `..` doesn't hold the file.
+- Like a prefix, a library folder's name matches a path as it's printed or with its escapes undone,
+  whether or not it's a URL. An escaped `/` or `\` doesn't separate folders.
+- A heading may have a margin, as every other line may. So a stack that's quoted in a panic's
+  message counts as the first thread.
 - A fold's line has the margin of the first frame that it hides, and the line end of the last. The
   brace or comma that Node puts after an error's last frame is hidden with that frame.
 - A line that matches a frame pattern is a frame, even where a source line could be. But these are
