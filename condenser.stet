@@ -17,6 +17,7 @@ import ./layout
 import ./pattern
 import ./pieces
 import ./places
+import ./project { Project }
 import ./promises
 import ./signature
 
@@ -50,14 +51,18 @@ pub data Condensed {
 }
 
 // A frame is the user's own if its function or its file starts with one of the prefixes in `own`,
-// or the path that Node prints in parentheses or as a URL does. Fewer than `min_library_run`
-// library frames in a row aren't folded.
+// or the path that Node prints in parentheses or as a URL does. But it's a library's if the project
+// keeps its file in a folder that `library_folders` names, such as `node_modules`. Fewer than
+// `min_library_run` library frames in a row aren't folded.
 pub fn condense(
   trace: Str,
   format: Format,
   own: [Str],
   min_library_run: RunLength = 3,
+  library_folders: [Str] = [],
 ) -> Condensed {
+  spec mine = Project { prefixes: own, library_folders }
+
   // The claims on `entries_of` say that these make up the trace.
   spec original = layout.entries_of(format, trace)
   claim result.text == result.pieces.map(piece => piece.text).join("")
@@ -82,7 +87,7 @@ pub fn condense(
   claim every piece in result.pieces { pieces.tells_its_count(piece) }
 
   claim every entry in original {
-    if promises.is_own(entry, own) {
+    if promises.is_own(entry, mine) {
       any at in 0..original.size {
         original[at].site == entry.site and is_shown(result, original, at)
       }
@@ -92,7 +97,7 @@ pub fn condense(
   spec frames = innermost_first(original, format.order)
   spec reasons = innermost_first(pieces.fates_of(result.pieces), format.order)
   claim every at in 0..frames.size {
-    if reasons[at] is some(reason) { promises.is_true(reason, frames, at, own) }
+    if reasons[at] is some(reason) { promises.is_true(reason, frames, at, mine) }
   }
 
   // Shared tails and long runs of library frames do get folded.
@@ -103,7 +108,7 @@ pub fn condense(
   }
 
   claim every at in 0..frames.size {
-    not promises.shows_library_run(frames, reasons, at, at + min_library_run, own)
+    not promises.shows_library_run(frames, reasons, at, at + min_library_run, mine)
   }
 
   claim (result.signature is none) == (result.frame_count == 0)
@@ -130,12 +135,12 @@ pub fn condense(
 
   claim result.places.strictly_sorted((a, b) => a < b)
   claim every place: Place {
-    result.places.has(place) == group_rules.is_kept_place(thread, own, place)
+    result.places.has(place) == group_rules.is_kept_place(thread, mine, place)
   }
 
   entries = layout.entries_of(format, trace)
   outward = turned(entries, format.order)
-  rules = folding.Rules { own, min_library_run }
+  rules = folding.Rules { own: Project { prefixes: own, library_folders }, min_library_run }
   decided = folding.decide(outward, rules)
   fates = turned(decided, format.order)
   kept = pieces.gather(entries, fates, format.order)
@@ -143,7 +148,7 @@ pub fn condense(
 
   // Without these two steps the search is too long for a user's `stet add` to repeat.
   prove every at in 0..entries.size {
-    if promises.is_own(entries[at], own) { folding.is_in_view(entries[at].site, entries, fates) }
+    if promises.is_own(entries[at], mine) { folding.is_in_view(entries[at].site, entries, fates) }
   } by {
     prove entries[at]
       == outward[if format.order == :innermost_first { at } else { entries.size - 1 - at }]

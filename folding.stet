@@ -4,6 +4,7 @@
 part proofs/folding
 
 import ./layout { Entry, Site }
+import ./project { Project }
 import ./promises {
   is_in_shared_tail, is_true, next_frame, next_message, repeats, shows_library_run,
   starts_foldable_tail,
@@ -28,14 +29,18 @@ pub type Fate = Reason?
 
 pub type RunLength = Int where it >= 1
 
-pub data Rules { own: [Str], min_library_run: RunLength }
+pub data Rules { own: Project, min_library_run: RunLength }
 
 pub fn Rules.is_own(self, entry: Entry) -> Bool {
   claim result == promises.is_own(entry, @own)
 
   site = entry.site else return false
-  @own.any(prefix => site.function.starts_with(prefix) or site.file.starts_with(prefix))
-    or holds_own_path(site, @own)
+  has_prefix(site, @own.prefixes) and not @own.is_dependency(site)
+}
+
+fn has_prefix(site: Site, own: [Str]) -> Bool {
+  own.any(prefix => site.function.starts_with(prefix) or site.file.starts_with(prefix))
+    or holds_own_path(site, own)
 }
 
 // Node prints `name (path)`, and either may have a " (" of its own, so the two can be parted at the
@@ -67,7 +72,7 @@ pub spec fn is_in_view(site: Site?, entries: [Entry], fates: [Fate]) -> Bool {
   any at in 0..min(entries.size, fates.size) { fates[at] is none and entries[at].site == site }
 }
 
-pub spec fn is_explained(fate: Fate, entries: [Entry], at: Int, own: [Str]) -> Bool {
+pub spec fn is_explained(fate: Fate, entries: [Entry], at: Int, own: Project) -> Bool {
   opaque
   reason = fate else return true
   0 <= at < entries.size and is_true(reason, entries, at, own)

@@ -5,6 +5,7 @@
 
 import ./layout { Entry, Order }
 import ./places { Place, place_of }
+import ./project { Project }
 import ./promises { is_own }
 
 // The entry comes before the second heading.
@@ -23,13 +24,13 @@ pub spec fn is_crashed_thread(thread: [Entry], entries: [Entry]) -> Bool {
     and every at in 0..entries.size { is_in_thread(entries, at) == (at < thread.size) }
 }
 
-pub spec fn counts(thread: [Entry], at: Int, own: [Str]) -> Bool {
+pub spec fn counts(thread: [Entry], at: Int, own: Project) -> Bool {
   0 <= at < thread.size
     and thread[at].site is not none
     and (is_own(thread[at], own) or not thread.any(entry => is_own(entry, own)))
 }
 
-pub spec fn counts_for(thread: [Entry], at: Int, own: [Str], place: Place) -> Bool {
+pub spec fn counts_for(thread: [Entry], at: Int, own: Project, place: Place) -> Bool {
   opaque
   counts(thread, at, own)
     and thread[at].site is some(site)
@@ -37,21 +38,21 @@ pub spec fn counts_for(thread: [Entry], at: Int, own: [Str], place: Place) -> Bo
 }
 
 // A frame that counts has this place, and comes before `end`.
-pub spec fn comes_up(thread: [Entry], end: Int, own: [Str], place: Place) -> Bool {
+pub spec fn comes_up(thread: [Entry], end: Int, own: Project, place: Place) -> Bool {
   any at in 0..end { counts_for(thread, at, own, place) }
 }
 
-pub spec fn comes_up_twice(thread: [Entry], end: Int, own: [Str], place: Place) -> Bool {
+pub spec fn comes_up_twice(thread: [Entry], end: Int, own: Project, place: Place) -> Bool {
   any at in 0..end {
     counts_for(thread, at, own, place) and comes_up(thread, at, own, place)
   }
 }
 
-pub spec fn has_repeats(thread: [Entry], own: [Str]) -> Bool {
+pub spec fn has_repeats(thread: [Entry], own: Project) -> Bool {
   any place: Place { comes_up_twice(thread, thread.size, own, place) }
 }
 
-pub spec fn is_kept_place(thread: [Entry], own: [Str], place: Place) -> Bool {
+pub spec fn is_kept_place(thread: [Entry], own: Project, place: Place) -> Bool {
   if thread.any(entry => entry.tells_of_overflow) and has_repeats(thread, own) {
     comes_up_twice(thread, thread.size, own, place)
   } else {

@@ -1,13 +1,18 @@
 // What the reasons for a fold mean, and what has to be folded, in terms for claims. Nothing here is
-// built, and none of it calls the code that it judges.
+// built. Of the code that it judges, it calls only `is_dependency`.
 //
 // The entries run from the innermost frame outward. A run is frames with no message between them.
 
 import ./folding { Fate, Reason }
 import ./layout { Entry, Site }
+import ./project { Project }
 
-pub spec fn is_own(entry: Entry, own: [Str]) -> Bool {
+pub spec fn is_own(entry: Entry, own: Project) -> Bool {
   site = entry.site else return false
+  has_prefix(site, own.prefixes) and (own.library_folders.is_empty() or not own.is_dependency(site))
+}
+
+spec fn has_prefix(site: Site, own: [Str]) -> Bool {
   own.any(prefix => site.function.starts_with(prefix) or site.file.starts_with(prefix))
     or holds_own_path(site, own)
 }
@@ -23,7 +28,7 @@ spec fn has_path(place: [u8], own: [Str]) -> Bool {
 }
 
 // The reason is a true one for hiding the frame at `at`.
-pub spec fn is_true(reason: Reason, entries: [Entry], at: Int, own: [Str]) -> Bool {
+pub spec fn is_true(reason: Reason, entries: [Entry], at: Int, own: Project) -> Bool {
   match reason {
     :library => not is_own(entries[at], own)
     :cycle(period) => repeats(entries, at - period, at)
@@ -59,7 +64,7 @@ pub spec fn starts_foldable_tail(entries: [Entry], start: Int) -> Bool {
 }
 
 // A library's frame that has no excuse to be shown: no error arose in it, and it didn't recurse.
-pub spec fn is_plain_library(entries: [Entry], at: Int, own: [Str]) -> Bool {
+pub spec fn is_plain_library(entries: [Entry], at: Int, own: Project) -> Bool {
   0 < at < entries.size
     and entries[at].site is not none
     and entries[at - 1].site is not none
@@ -74,7 +79,7 @@ pub spec fn shows_library_run(
   fates: [Fate],
   start: Int,
   end: Int,
-  own: [Str],
+  own: Project,
 ) -> Bool {
   0 <= start
     and end <= fates.size

@@ -9,6 +9,7 @@ import ./group_rules {
 import ./grouping { crashed_thread }
 import ./layout { Entry, Order, entries_of }
 import ./places { Place, place_of }
+import ./project { Project }
 import ./promises { is_own }
 
 // Two traces have one signature if they're read as the same functions, files and types of error,
@@ -16,10 +17,10 @@ import ./promises { is_own }
 pub proof fn line_numbers_are_ignored(
   format: Format,
   trace: Str,
-  own: [Str],
+  own: Project,
   run: RunLength,
   other_trace: Str,
-  other_own: [Str],
+  other_own: Project,
   other_run: RunLength,
 ) {
   spec entries = entries_of(format, trace)
@@ -28,8 +29,10 @@ pub proof fn line_numbers_are_ignored(
   require entries.size == others.size
   require every at in 0..entries.size { names_the_same(entries[at], others[at]) }
 
-  claim condense(trace, format, own, run).signature
-    == condense(other_trace, format, other_own, other_run).signature
+  claim condense(trace, format, own.prefixes, run, own.library_folders).signature
+    == condense(
+      other_trace, format, other_own.prefixes, other_run, other_own.library_folders,
+    ).signature
 }
 
 spec fn names_the_same(entry: Entry, other: Entry) -> Bool {
@@ -47,10 +50,10 @@ spec fn names_the_same(entry: Entry, other: Entry) -> Bool {
 pub proof fn key_survives_a_deploy(
   format: Format,
   trace: Str,
-  own: [Str],
+  own: Project,
   run: RunLength,
   other_trace: Str,
-  other_own: [Str],
+  other_own: Project,
   other_run: RunLength,
   gap: Size,
   added: Size,
@@ -61,13 +64,16 @@ pub proof fn key_survives_a_deploy(
   require thread.any(entry => is_own(entry, own))
   require is_deployed(thread, own, other, other_own, gap, added)
 
-  claim condense(trace, format, own, run).group_key
-    == condense(other_trace, format, other_own, other_run).group_key
+  claim condense(trace, format, own.prefixes, run, own.library_folders).group_key
+    == condense(
+      other_trace, format, other_own.prefixes, other_run, other_own.library_folders,
+    ).group_key
 
   same_places(thread, own, other, other_own, gap, added)
   same_types(thread, own, other, other_own, gap, added, format.order)
-  spec before = condense(trace, format, own, run)
-  spec after = condense(other_trace, format, other_own, other_run)
+  spec before = condense(trace, format, own.prefixes, run, own.library_folders)
+  spec after =
+    condense(other_trace, format, other_own.prefixes, other_run, other_own.library_folders)
   prove before.group_key is not none and after.group_key is not none
   same_members_sorted(before.places, after.places, (a, b) => a < b)
   same_members_sorted(before.types, after.types, (a, b) => a < b)
@@ -75,9 +81,9 @@ pub proof fn key_survives_a_deploy(
 
 spec fn is_deployed(
   thread: [Entry],
-  own: [Str],
+  own: Project,
   other: [Entry],
-  other_own: [Str],
+  other_own: Project,
   gap: Int,
   added: Int,
 ) -> Bool {
@@ -98,7 +104,7 @@ spec fn moved(at: Int, gap: Int, added: Int) -> Int {
 }
 
 // Nothing is asked of a library's frame, nor of any frame's line and column.
-spec fn is_alike(entry: Entry, own: [Str], other: Entry, other_own: [Str]) -> Bool {
+spec fn is_alike(entry: Entry, own: Project, other: Entry, other_own: Project) -> Bool {
   if entry.site is some(site) {
     other.site is some(other_site)
       and is_own(entry, own) == is_own(other, other_own)

@@ -17,7 +17,7 @@ spec fn is_repeat(fate: Fate, ids: [Size], at: Int) -> Bool {
     }
 }
 
-spec fn is_explained_in_stack(fate: Fate, stack: [Entry], at: Int, own: [Str]) -> Bool {
+spec fn is_explained_in_stack(fate: Fate, stack: [Entry], at: Int, own: Project) -> Bool {
   reason = fate else return true
   0 <= at < stack.size and match reason {
     :library => not promises.is_own(stack[at], own)
@@ -27,7 +27,7 @@ spec fn is_explained_in_stack(fate: Fate, stack: [Entry], at: Int, own: [Str]) -
   }
 }
 
-proof fn explained_in_trace(entries: [Entry], start: Int, end: Int, fates: [Fate], own: [Str]) {
+proof fn explained_in_trace(entries: [Entry], start: Int, end: Int, fates: [Fate], own: Project) {
   require 0 <= start <= end <= entries.size, fates.size == end - start
   require every at in start..end { entries[at].site is not none }
   require every at in 0..fates.size {
@@ -55,7 +55,7 @@ spec fn ends_alike(stack: [Entry], cause: [Entry], size: Int) -> Bool {
   }
 }
 
-spec fn may_stay(stack: [Entry], at: Int, own: [Str]) -> Bool {
+spec fn may_stay(stack: [Entry], at: Int, own: Project) -> Bool {
   at <= 0
     or at >= stack.size
     or stack[at].is_buried_origin
@@ -63,7 +63,7 @@ spec fn may_stay(stack: [Entry], at: Int, own: [Str]) -> Bool {
     or any later in at + 1..stack.size { stack[later].site == stack[at].site }
 }
 
-spec fn shows_in_stack(stack: [Entry], fates: [Fate], start: Int, end: Int, own: [Str]) -> Bool {
+spec fn shows_in_stack(stack: [Entry], fates: [Fate], start: Int, end: Int, own: Project) -> Bool {
   0 <= start
     and end <= fates.size
     and every at in start..end { fates[at] is none and not may_stay(stack, at, own) }
@@ -135,7 +135,7 @@ proof fn run_is_in_stack(
   fates: [Fate],
   from: Int,
   to: Int,
-  own: [Str],
+  own: Project,
 ) {
   require is_stack(entries, start, end), start < tail_start <= end, fates.size == entries.size
   require every at in tail_start..end { fates[at] == :shared }

@@ -9,9 +9,9 @@ spec fn moved_from(at: Int, gap: Int, added: Int) -> Int {
 
 proof fn same_frames_count(
   thread: [Entry],
-  own: [Str],
+  own: Project,
   other: [Entry],
-  other_own: [Str],
+  other_own: Project,
   gap: Int,
   added: Int,
   place: Place,
@@ -27,9 +27,9 @@ proof fn same_frames_count(
 
 proof fn same_repeats(
   thread: [Entry],
-  own: [Str],
+  own: Project,
   other: [Entry],
-  other_own: [Str],
+  other_own: Project,
   gap: Int,
   added: Int,
   place: Place,
@@ -50,9 +50,9 @@ proof fn same_repeats(
 
 proof fn same_places(
   thread: [Entry],
-  own: [Str],
+  own: Project,
   other: [Entry],
-  other_own: [Str],
+  other_own: Project,
   gap: Int,
   added: Int,
 ) {
@@ -79,9 +79,9 @@ proof fn same_places(
 
 proof fn same_type(
   thread: [Entry],
-  own: [Str],
+  own: Project,
   other: [Entry],
-  other_own: [Str],
+  other_own: Project,
   gap: Int,
   added: Int,
   order: Order,
@@ -109,9 +109,9 @@ proof fn same_type(
 
 proof fn same_types(
   thread: [Entry],
-  own: [Str],
+  own: Project,
   other: [Entry],
-  other_own: [Str],
+  other_own: Project,
   gap: Int,
   added: Int,
   order: Order,

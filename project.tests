@@ -1,0 +1,123 @@
+import ./condenser { Condensed, Format, condense, go, java, node, python }
+
+fn places_in(condensed: Condensed) -> List<Text> {
+  condensed.places.map(place => "{place.function} {place.file}")
+}
+
+const no_price = """
+  TypeError: no price
+      at total (/srv/shop/cart.js:4:9)
+      at handle (/srv/shop/node_modules/web/layer.js:95:5)
+      at next (/srv/shop/node_modules/web/route.js:149:13)
+      at run (/srv/shop/api/node_modules/queue/index.js:7:3)
+      at main (/srv/shop/index.js:2:1)
+  """
+
+fn in_shop(trace: Str, own: Str = "/srv/shop/") -> Condensed {
+  condense(trace, node, [own], library_folders: ["node_modules"])
+}
+
+test "frames in a library folder are folded, and stay out of the key" {
+  condensed = in_shop(no_price)
+  expect condensed.text == """
+    TypeError: no price
+        at total (/srv/shop/cart.js:4:9)
+        ... 3 library frames
+        at main (/srv/shop/index.js:2:1)
+    """
+
+  expect places_in(condensed) == ["main index.js", "total cart.js"]
+  expect in_shop(no_price, "/srv/shop") == condensed
+  expect in_shop(no_price.replace("handle", "dispatch")).group_key == condensed.group_key
+}
+
+test "with no name that matches, a dependency's frames are the user's" {
+  condensed = condense(no_price, node, ["/srv/shop/"])
+  expect condensed.text == no_price and condensed.places.size == 5
+  expect condensed.signature == in_shop(no_price).signature
+  expect condense(no_price, node, ["/srv/shop/"], 3, ["Node_Modules", "node_modules/web", ""])
+    == condensed
+}
+
+test "a name has to be all of a folder's" {
+  trace = no_price.replace("api/node_modules", "api/node_modules_old")
+  expect in_shop(trace).text == trace
+  expect places_in(in_shop(trace)) == ["main index.js", "run index.js", "total cart.js"]
+}
+
+test "every frame has a place if they're all dependencies'" {
+  trace = [0, 2, 3, 4].map(at => no_price.lines()[at]).join("\n")
+  expect in_shop(trace).text == trace
+  expect places_in(in_shop(trace)) == ["handle layer.js", "next route.js", "run index.js"]
+}
+
+test "a name doesn't match a file's or a function's, and backslashes separate folders" {
+  lines: List<Str> = [
+    "Traceback (most recent call last):",
+    `  File "C:\shop\vendor", line 3, in <module>`,
+    `  File "C:\shop\.venv\Lib\orm\query.py", line 1, in get`,
+    `  File "C:\shop\vendor\rows.py", line 2, in fetch`,
+    `  File "C:\shop\vendor\rows.py", line 5, in each`,
+    `  File "C:\shop\models.py", line 8, in vendor`,
+    "KeyError: 7",
+  ]
+
+  condensed = condense(lines.join("\n"), python, [`C:\shop\`], library_folders: [".venv", "vendor"])
+  expect condensed.text.lines()
+    == [lines[0], lines[1], "  ... 3 library frames", lines[5], lines[6]]
+  expect places_in(condensed) == ["<module> vendor", "vendor models.py"]
+}
+
+// Says whether a frame that a prefix makes the user's is folded once the folders are named.
+fn is_folded(frame: Str, format: Format, own: [Str], names: [Str] = ["vendor"]) -> Bool {
+  trace = "{frame}\n{frame}"
+  expect condense(trace, format, own, 1).text == trace
+  condense(trace, format, own, 1, names).text != trace
+}
+
+const plain = Format(["<function> in <file>"])
+
+test "a library folder may be in any format's path" {
+  (format, frame) = each(
+    (java, "at com.acme.A.f(/srv/#/A.java:1)"),
+    (python, `File "/srv/#/a.py", line 1, in f`),
+    (node, "at /srv/#/a.js:1:2"),
+    (go, "main.f()\n\t/srv/#/a.go:1 +0x1d"),
+    (plain, `f in /srv/a\#\b/c`),
+  )
+
+  own: List<Str> = ["com.acme.", "main.", "/srv/"]
+  expect is_folded(frame.replace("#", "vendor"), format, own)
+  expect not is_folded(frame.replace("#", "src"), format, own)
+}
+
+test "a folder that a prefix reaches into is the project's own" {
+  prefix = each("/opt/vendor/shop/", "/opt/vendor/", "/opt/vendor", "/opt/ven")
+  expect not is_folded("f in /opt/vendor/shop/a", plain, [prefix])
+  expect is_folded("f in /opt/vendor/shop/vendor/a", plain, [prefix])
+  expect not is_folded("f in /srv/shopvendor/a", plain, ["/srv/shop"])
+}
+
+test "the longest prefix decides" {
+  kept = "/srv/vendor/acme/"
+  own: List<Str> = each(["/srv/", kept], [kept, "/srv/"])
+  expect not is_folded("f in /srv/vendor/acme/a", plain, own)
+  expect is_folded("f in /srv/vendor/{each("other", "acme/vendor")}/a", plain, own)
+}
+
+test "with an empty prefix, a library folder may be anywhere in the path" {
+  expect is_folded("f in {each("", "./", "/", "/srv/")}vendor/a", plain, [""])
+  expect not is_folded("a/vendor/f in {each("a", "vendor", "src/vendor")}", plain, [""])
+}
+
+test "a folder that the path leaves again doesn't hold the file" {
+  expect not is_folded("f in /srv/vendor/{each("..", "./..", "/..", "a/../..")}/b", plain, [
+    "/srv/",
+  ])
+  expect is_folded("f in /srv/{each("vendor/a/..", "a/../vendor")}/b", plain, ["/srv/"])
+}
+
+test "a name that's empty or has a separator matches nothing" {
+  name = each("", "/", "a/b", `a\b`, "a/", "/a", `b\`)
+  expect not is_folded(`f in /srv//a/b/a\b\c`, plain, ["/srv/"], [name])
+}
