@@ -13,18 +13,84 @@ pub fn Project.is_dependency(self, site: Site) -> Bool {
 
   // A folder above the project mustn't count, or moving the project could change its group keys. So
   // only what follows a prefix is looked at, and the longest one decides.
+  place = printed_place(site)
   var is_inside = false
   for prefix in @prefixes {
-    rest = site.file.strip_prefix(prefix) else continue
-    if not folders_in(rest, prefix).any(folder => @is_library_folder(folder)) { return false }
+    rest = path_after(prefix, place) else continue
+    folders = folders_in(rest, prefix)
+    if not @library_folders.any(name => has_folder(folders, name)) { return false }
+    is_inside = true
+  }
+
+  is_inside or @is_in_library_package(site)
+}
+
+// A function's prefix doesn't say where the project's folder begins. But Go names a package for its
+// folders, so those that are both in the path and in the package, after the prefix, are inside it.
+fn Project.is_in_library_package(self, site: Site) -> Bool {
+  (parent, last) = site.function.cut_last('/')
+  package = "{parent}/{(last else return false).cut('.').0}/"
+  in_path = folders_in(site.file, "")
+  var is_inside = false
+  for prefix in @prefixes {
+    if not site.function.starts_with(prefix) { continue }
+    in_package = folders_in(package.strip_prefix(prefix) else return false, prefix)
+    if not @library_folders.any(
+      name => has_folder(in_package, name) and has_folder(in_path, name)
+    ) {
+      return false
+    }
+
     is_inside = true
   }
 
   is_inside
 }
 
-fn Project.is_library_folder(self, folder: [u8]) -> Bool {
-  @library_folders.any(name => folder == name)
+fn has_folder(folders: [[u8]], name: Str) -> Bool {
+  name.bytes.find_in(separators) is none
+    and folders.any(folder => folder == name or folder.percent_decode_lenient() == name)
+}
+
+// Puts Node's `name (path` back together, since the two can be read as parted at the wrong "(". An
+// eval's file can be cut short too, but its detail has all of it, and then the line and column.
+fn printed_place(site: Site) -> Text {
+  is_eval = not site.file.is_empty() and site.detail.contains("{site.file}:")
+  "{site.function} ({if is_eval { site.detail.cut_last(':').0 } else { site.file }}"
+}
+
+// Returns the rest of the place's path, if that starts with the prefix. The path follows the last
+// "(" that's left open, or else the last that has the prefix, as a folder's may not be in pairs.
+fn path_after(prefix: Str, place: [u8]) -> [u8]? {
+  from place
+
+  var found: [u8]? = none, unopened = 0
+  for at, byte in reverse place {
+    if byte == ')' { unopened += 1 }
+    if byte != '(' { continue }
+    rest = without_prefix(place[at + 1..], prefix)
+    if unopened == 0 and rest is not none { return rest }
+    if unopened > 0 { unopened -= 1 }
+    found = found else rest
+  }
+
+  found
+}
+
+// Returns what follows the prefix, which may be spelled as a URL. That keeps its escapes, so that
+// an escaped separator isn't taken for one.
+fn without_prefix(path: [u8], prefix: Str) -> [u8]? {
+  from path
+
+  if path.strip_prefix(prefix) is some(rest) { return rest }
+  var rest = path.strip_prefix("file://") else path
+  if rest.strip_prefix(prefix) is some(after) { return after }
+  for byte in prefix.bytes {
+    is_escaped = rest.size >= 3 and rest[0] == '%' and rest[1..3].parse_digits(16) == u64(byte)
+    rest = if is_escaped { rest[3..] } else { try rest.strip_prefix([byte]) }
+  }
+
+  rest
 }
 
 // The folders that hold a file, of those that begin in `rest`, which is its path after `prefix`.

@@ -68,6 +68,20 @@ test "a name doesn't match a file's or a function's, and backslashes separate fo
   expect places_in(condensed) == ["<module> vendor", "vendor models.py"]
 }
 
+test "a name is written as the folder is named, where a URL escapes it" {
+  trace = """
+    Error: no route
+        at find (file:///srv/shop/app.mjs:4:9)
+        at a (file:///srv/shop/third%20party/web.mjs:1:1)
+        at async b (file:///srv/shop/third%20party/web.mjs:2:1)
+        at file:///srv/shop/third%20party/web.mjs:3:1
+    """
+
+  condensed = condense(trace, node, ["/srv/shop/"], library_folders: ["third party"])
+  expect condensed.text.lines() == trace.lines()[..2] + ["    ... 3 library frames"]
+  expect places_in(condensed) == ["find app.mjs"]
+}
+
 // Says whether a frame that a prefix makes the user's is folded once the folders are named.
 fn is_folded(frame: Str, format: Format, own: [Str], names: [Str] = ["vendor"]) -> Bool {
   trace = "{frame}\n{frame}"
@@ -120,4 +134,53 @@ test "a folder that the path leaves again doesn't hold the file" {
 test "a name that's empty or has a separator matches nothing" {
   name = each("", "/", "a/b", `a\b`, "a/", "/a", `b\`)
   expect not is_folded(`f in /srv//a/b/a\b\c`, plain, ["/srv/"], [name])
+}
+
+test "escapes are undone once, and don't separate folders" {
+  own: List<Str> = ["/srv/my shop/"]
+  root = each("/srv/my shop", "file:///srv/my%20shop")
+  expect is_folded("at {root}/a%2520b/c.js:1:2", node, own, ["a%20b"])
+  expect not is_folded("at {root}/a%2520b/c.js:1:2", node, own, ["a b"])
+  expect not is_folded("at {root}/a%2Fb%5Cc/d.js:1:2", node, own, ["a", "b", "c", `a/b\c`])
+}
+
+test "a prefix may have a URL's scheme" {
+  prefix = each("file:///srv/", "http://localhost/")
+  expect is_folded("f in {prefix}th%C3%AFrd/a", plain, [prefix], ["thïrd"])
+}
+
+test "a Node function's name isn't taken for its path, nor a folder's parentheses for its start" {
+  prefix = each("/srv/", "/", "")
+  function = each("loads (/srv/vendor/a.js)", "loads (/srv/a.js)", "GET /vendor/a", "async")
+  path = "/srv/#/{each("", "(group)/", "app (old (2))/", "backup (12:30:45)/")}a.js:1:2"
+  frame = each(
+    "at {function} ({path})",
+    "at eval (eval at {function} ({path}), <anonymous>:3:4)",
+    "at {function} (eval at f (eval at {function} ({path})), <anonymous>:3:4)",
+  )
+
+  expect is_folded(frame.replace("#", "vendor"), node, [prefix])
+  expect not is_folded(frame.replace("#", "src"), node, [prefix])
+}
+
+test "a detail that isn't an eval's origin doesn't stand for the file" {
+  format = Format(["<function> in <file> with <detail>"])
+  expect is_folded("f in /srv/vendor/a with (/srv/a:1)", format, ["/srv/"])
+  expect not is_folded("f in /srv/a with (/srv/vendor/a:1)", format, ["/srv/"])
+}
+
+test "a Go frame that's the user's by its function needs the folder in its package and its path" {
+  own: List<Str> = ["main.", "acme.com/shop.", each("acme.com/shop", "acme.com/shop/", "acme.com/")]
+  expect is_folded("acme.com/shop/vendor/orm.(*T).Get()\n\t/srv/vendor/orm/a.go:1", go, own)
+  expect is_folded("acme.com/shop/vendor.Get[...]()\n\t/srv/vendor/a.go:1", go, own)
+  expect not is_folded("acme.com/shop/vendor/orm.Get()\n\t/srv/orm/a.go:1", go, own)
+
+  function = each("main.f", "main.vendor", "acme.com/shop.vendor", "acme.com/shop/cart.vendor")
+  expect not is_folded("{function}()\n\t/home/vendor/shop/a.go:1", go, own)
+}
+
+test "a prefix keeps a Go package that's in a library folder" {
+  frame = "acme.com/vendor/orm.Get()\n\t/srv/vendor/orm/a.go:1"
+  prefix = each("acme.com/vendor", "acme.com/vendor/orm.", "/srv/vendor/")
+  expect not is_folded(frame, go, ["acme.com/", prefix])
 }

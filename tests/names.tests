@@ -37,6 +37,39 @@ test "a Node frame is the user's just if it's in their folder" (name: OddText, f
   check_owner("at {each("", "async ", "new ")}{frame}", condenser.node, prefix)
 }
 
+// A Node frame in each of its forms, for a file that's given by its path or by its URL.
+fn frame_in(path: Str, function: Str) -> Text {
+  place = each("{path}", file_url(path)) + ":1:2"
+  "at " + each(
+    "{place}",
+    "{function} ({place})",
+    "{function} (eval at {function} ({place}), <anonymous>:3:4)",
+    "{function} (eval at f (eval at {function} ({place})), <anonymous>:3:4)",
+  )
+}
+
+test "a Node frame is a dependency's just if a library folder is between its project and its file" (
+  name: OddText,
+  above: OddText,
+  below: OddText,
+  library: OddText,
+) {
+  folder = "lib{text_of(library).replace("/", "")}"
+  prefix = "/srv/{folder}/{text_of(above)}/shop{each("", "/")}"
+  (inside, is_dependency) = each(
+    ("{folder}/{text_of(below)}/a.js", true),
+    ("{text_of(below)}/{folder}/a.js", true),
+    ("{text_of(below)}/{folder}.d/a.js", false),
+    ("{text_of(below)}/{folder}", false),
+  )
+
+  function = each("{text_of(name)}/{folder}/f", "async")
+  origin = "at f (f.js:1:1)\n"
+  frame = frame_in("{prefix.trim_suffix("/")}/{inside}", function)
+  expect condense("{origin}{frame}", condenser.node, [prefix], 1, [folder]).text
+    == if is_dependency { "{origin}... 1 library frame" } else { "{origin}{frame}" }
+}
+
 test "a Java frame's owner and signature don't depend on where its class was loaded" (
   loader: OddText,
   address: u32,
