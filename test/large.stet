@@ -23,6 +23,15 @@ fn check_group(name: Str, trace: Str, type_count: Int, place_count: Int) {
   }
 }
 
+// Only the trace's first frame is shown, since all the others are dependencies'.
+fn check_dependencies(name: Str, trace: Str) {
+  own: List<Str> = ["/my shop/", "my/"]
+  text = condense("at f (/a.js:1:1)\n{trace}", condenser.node, own, 1, ["vendor", "lib"]).text
+  if text.lines().size != 2 or not text.contains(" library frame") {
+    panic("{name}: {text.first_bytes(200)}")
+  }
+}
+
 fn main() {
   check("a cycle", List.filled_by(frames, at => frame("my", at % 7)).join(""), frames, 8)
   check("library code", List.filled_by(frames, at => frame("lib", at)).join(""), frames, 2)
@@ -46,4 +55,13 @@ fn main() {
   check_group("an overflow", overflow, frames + 1, 1)
   check_group("a long message", "Oops: no\n".repeat(frames) + frame("my", 1), 1, 1)
   check_group("a long name", "at my.A{"$1".repeat(frames)}.f(A.java:1)", 0, 1)
+
+  installed = List.filled_by(frames, at => "at f (file:///my%20shop/vendor/a.js:{at}:1)\n")
+  check_dependencies("dependencies", installed.join(""))
+  check_dependencies("a deep path", "at /my shop/{"a/".repeat(frames)}vendor/a.js:1:1")
+  check_dependencies("many starts", "at f {"(/my%20shop/) ".repeat(frames)}(/my shop/lib/a.js:1:1)")
+  check_dependencies(
+    "a deep package",
+    "at my/{"vendor/".repeat(frames)}lib.f ({"/a".repeat(frames)}/lib/a.js:1:1)",
+  )
 }

@@ -13,10 +13,12 @@ table Function | printed: Str | kept: Str {
   library_b    | "lib.B$1.b"  | "lib.B$.b"
 }
 
-table File | printed: Str | kept: Str {
-  bare     | "x.c"        | "x.c"
-  nested   | "/41/x.c"    | "x.c"
-  windows  | `C:\y.c`     | "y.c"
+table File | printed: Str       | kept: Str {
+  bare     | "x.c"              | "x.c"
+  nested   | "/41/x.c"          | "x.c"
+  windows  | `C:\y.c`           | "y.c"
+  project  | "/shop/z.c"        | "z.c"
+  vendored | "/shop/vendor/z.c" | "z.c"
 }
 
 table Name  | text: Str     | is_error: Bool | has_lowercase: Bool {
@@ -51,12 +53,16 @@ fn counted_lines(lines: [Line]) -> List<Line> {
 
 fn is_frame(line: Line?) -> Bool { line is some(:frame(_, _)) }
 
-fn is_own(line: Line) -> Bool { line is :frame(:own_a | :own_b_1 | :own_b_2, _) }
+fn is_own(line: Line, names_vendor: Bool) -> Bool {
+  if line is :frame(_, :vendored) { return not names_vendor }
+  line is :frame(:own_a | :own_b_1 | :own_b_2, _) | :frame(_, :project)
+}
 
-fn expected_places(lines: [Line]) -> List<(Str, Str)> {
+fn expected_places(lines: [Line], names_vendor: Bool) -> List<(Str, Str)> {
+  has_own = lines.any(line => is_own(line, names_vendor))
   var places = List<(Str, Str)>()
   for line in lines {
-    if line is :frame(function, file) and (is_own(line) or not lines.any(is_own)) {
+    if line is :frame(function, file) and (is_own(line, names_vendor) or not has_own) {
       places.push((function.kept, file.kept))
     }
   }
@@ -98,14 +104,15 @@ fn format_for(order: Order) -> Format {
   }
 }
 
-fn check_group(lines: [Line], order: Order) {
+fn check_group(lines: [Line], order: Order, names_vendor: Bool = false) {
   types = expected_types(counted_lines(lines), order)
-  places = expected_places(counted_lines(lines))
+  places = expected_places(counted_lines(lines), names_vendor)
   hashed = types.map(name => "type\n{name}\n")
     + places.map(((function, file)) => "place\n{function}\n{file}\n")
 
   trace = List.filled_by(lines.size, at => text_of(lines[at], at % 3)).join("\n")
-  condensed = condense(trace, format_for(order), ["my."], 1)
+  names: List<Str> = if names_vendor { ["vendor", "shop", "41"] } else { [] }
+  condensed = condense(trace, format_for(order), ["my.", "/shop/"], 1, names)
   expect condensed.types == types.map(name => "{name}")
   expect condensed.places == places.map(((function, file)) => Place { function, file })
   expect condensed.group_key
@@ -113,10 +120,11 @@ fn check_group(lines: [Line], order: Order) {
 }
 
 test "a trace has the types, the places and the key that the rules give" (lines: List<Line>) {
-  check_group(lines, each(Order.all))
+  names_vendor = each(false, true)
+  check_group(lines, each(Order.all), names_vendor)
 
   // Otherwise little of a long trace would count.
-  check_group(lines.filter(line => line != :heading), each(Order.all))
+  check_group(lines.filter(line => line != :heading), each(Order.all), names_vendor)
 }
 
 const few_lines: [Line] = [

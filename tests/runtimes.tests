@@ -268,3 +268,26 @@ test "a trace from each runtime keeps its group key after a deploy" (drawn: Cras
   expect key is not none
   expect condense(moved, format_of(runtime), ["com.acme.", folder, "main."]).group_key == key
 }
+
+test "a trace from each runtime is condensed as if its dependencies were outside the project" (
+  crash: Crash,
+  run: Few,
+) {
+  runtime = each(Runtime.all)
+  printed = crash.text(runtime, crash.printed(runtime, (_, _) => 12))
+  outside = printed.replace(file_of(runtime, false), "/opt/lib/x.y")
+  expected = condense(outside, format_of(runtime), own, run)
+
+  // The project may have moved into a folder of the same name.
+  folder = each("/srv/shop/", "/opt/vendor/shop/")
+  installed = "{folder}api/vendor/lib/"
+  moved = outside.replace("/srv/shop/", folder).replace("C:/my shop/", "C:/vendor/")
+  trace = moved.replace("/opt/lib/", installed)
+  prefixes: List<Str> = ["com.acme.", folder, "main."]
+  condensed = condense(trace, format_of(runtime), prefixes, run, ["vendor"])
+  expect condensed.pieces.map(piece => piece.kind) == expected.pieces.map(piece => piece.kind)
+  expect condensed.places == expected.places and condensed.group_key == expected.group_key
+
+  unnamed = condense(trace, format_of(runtime), prefixes, run)
+  expect condensed.signature == unnamed.signature and condensed.frame_count == unnamed.frame_count
+}
