@@ -9,6 +9,8 @@ const separators = ascii_set(`/\`)
 
 // Says whether the frame's file is in a library folder that's inside the project.
 pub fn Project.is_dependency(self, site: Site) -> Bool {
+  claim if result { @library_folders.any(name => can_name_folder(name)) }
+
   if @library_folders.is_empty() { return false }
 
   // A folder above the project mustn't count, or moving the project could change its group keys. So
@@ -16,6 +18,8 @@ pub fn Project.is_dependency(self, site: Site) -> Bool {
   place = printed_place(site)
   var is_inside = false
   for prefix in @prefixes {
+    invariant if is_inside { @library_folders.any(name => can_name_folder(name)) }
+
     rest = path_after(prefix, place) else continue
     folders = folders_in(rest, prefix)
     if not @library_folders.any(name => has_folder(folders, name)) { return false }
@@ -25,14 +29,22 @@ pub fn Project.is_dependency(self, site: Site) -> Bool {
   is_inside or @is_in_library_package(site)
 }
 
+spec fn can_name_folder(name: Str) -> Bool {
+  name.size > 0 and every byte in name.bytes { byte != '/' and byte != '\\' }
+}
+
 // A function's prefix doesn't say where the project's folder begins. But Go names a package for its
 // folders, so those that are both in the path and in the package, after the prefix, are inside it.
 fn Project.is_in_library_package(self, site: Site) -> Bool {
+  claim if result { @library_folders.any(name => can_name_folder(name)) }
+
   (parent, last) = site.function.cut_last('/')
   package = "{parent}/{(last else return false).cut('.').0}/"
   in_path = folders_in(site.file, "")
   var is_inside = false
   for prefix in @prefixes {
+    invariant if is_inside { @library_folders.any(name => can_name_folder(name)) }
+
     if not site.function.starts_with(prefix) { continue }
     in_package = folders_in(package.strip_prefix(prefix) else return false, prefix)
     if not @library_folders.any(
@@ -48,7 +60,10 @@ fn Project.is_in_library_package(self, site: Site) -> Bool {
 }
 
 fn has_folder(folders: [[u8]], name: Str) -> Bool {
-  name.bytes.find_in(separators) is none
+  claim if result { can_name_folder(name) }
+
+  not name.is_empty()
+    and name.bytes.find_in(separators) is none
     and folders.any(folder => folder == name or folder.percent_decode_lenient() == name)
 }
 

@@ -45,6 +45,20 @@ spec fn names_the_same(entry: Entry, other: Entry) -> Bool {
   }
 }
 
+pub proof fn library_folders_leave_the_signature_and_count(
+  format: Format,
+  trace: Str,
+  own: [Str],
+  run: RunLength,
+  library_folders: [Str],
+) {
+  claim condense(trace, format, own, run, library_folders).signature
+    == condense(trace, format, own, run).signature
+
+  claim condense(trace, format, own, run, library_folders).frame_count
+    == condense(trace, format, own, run).frame_count
+}
+
 // Once a frame of the user's counts, two traces have one group key if their crashed threads are
 // read alike, even if the second has `added` more library frames at `gap`, beside a frame.
 pub proof fn key_survives_a_deploy(
