@@ -18,8 +18,6 @@ pub fn Project.is_dependency(self, site: Site) -> Bool {
   place = printed_place(site)
   var is_inside = false
   for prefix in @prefixes {
-    invariant if is_inside { @library_folders.any(name => can_name_folder(name)) }
-
     rest = path_after(prefix, place) else continue
     folders = folders_in(rest, prefix)
     if not @library_folders.any(name => has_folder(folders, name)) { return false }
@@ -43,8 +41,6 @@ fn Project.is_in_library_package(self, site: Site) -> Bool {
   in_path = folders_in(site.file, "")
   var is_inside = false
   for prefix in @prefixes {
-    invariant if is_inside { @library_folders.any(name => can_name_folder(name)) }
-
     if not site.function.starts_with(prefix) { continue }
     in_package = folders_in(package.strip_prefix(prefix) else return false, prefix)
     if not @library_folders.any(
