@@ -8,7 +8,8 @@
 - **What if a frame is the user's only by its function,** as with `main.`? Nothing then says where
   the project's folder begins, so by rule 7 a name in its path isn't enough. The folder has to be in
   the function's package too, past the prefix, as in Go's `acme.com/shop/vendor/orm.Get`. With a
-  prefix for the project's folder as well, the path alone decides.
+  prefix for the project's folder as well, the path alone decides. Without one, a package that's
+  named for a library folder but isn't kept in one becomes a dependency if it's moved below one.
 
 ## Rules that must always hold
 1. The frames shown and the folded counts add up to the number of frames that I passed in.

@@ -32,17 +32,19 @@ To try it on a trace, build the demo, which prints the signature and the key on 
     stet build demo/main.stet -o tmp/demo
     tmp/demo java com.acme. < fixtures/java.txt
 
+It takes each library folder as `--library-folder=NAME`, anywhere among the prefixes.
+
 ## What you get
-`condense(trace, format, own, min_library_run = 3)` accepts any text. A million frames take one to
-three seconds, and 300 to 600 MB, depending on how many differ. Any other line takes nearly as much
-memory as a frame, even a blank one.
+`condense(trace, format, own, min_library_run = 3, library_folders = [])` accepts any text. A
+million frames take one to three seconds, and 300 to 600 MB, depending on how many differ. Any other
+line takes nearly as much memory as a frame, even a blank one.
 
 | Field | What it holds |
 |-|-|
 | `text` | The short trace. Every line but a fold's is as you passed it in. |
 | `pieces` | The same in parts, each with its `text`, its `frame_count()` and its `kind`: `:message`, `:frame` or `:fold(fold)`. |
 | `frame_count` | How many frames were found. If it's 0, check the format. |
-| `signature` | 32 hexadecimal digits, or none if no frame was found. It depends on the errors' types and the frames' functions and files, and not on `own`. |
+| `signature` | 32 hexadecimal digits, or none if no frame was found. It depends on the errors' types and the frames' functions and files, and not on `own` or `library_folders`. |
 | `group_key` | 32 hexadecimal digits, or none if no frame counts. It's made from the next two and nothing else. |
 | `types` | The types of error that count, sorted by bytes, with no repeats. |
 | `places` | The places that count, each a `function` and a `file`, sorted by bytes in that order, with no repeats. |
@@ -67,6 +69,28 @@ since that's how an ES module's URL spells it.
 | `condenser.node` | `/srv/shop/src/` | `file://`, `async` and `new` |
 | `condenser.go` | `main.` or `acme.com/shop` | `created by` |
 
+### Installed dependencies
+If your project keeps its dependencies in its own folder, name the folders that hold them:
+
+```stet
+short = condenser.condense(trace, condenser.node, ["/srv/shop/"], library_folders: ["node_modules"])
+```
+
+A file that the project keeps in such a folder, at any depth, is a dependency's. Its frames are
+library frames, for folding and for the group key. So **giving names can change a key,** as changing
+prefixes can. It never changes the signature or `frame_count`.
+
+- A name matches the whole name of one folder, and case matters. Both `/` and `\` separate folders,
+  so a name that has one matches nothing, and nor does an empty name. It doesn't match a file's own
+  name, or a function's.
+- Write it as the folder is named: `third party` also matches a URL's `third%20party`.
+- Only folders that come after your prefix count, so a project in `/usr/lib/node_modules/shop/` is
+  still yours. The longest prefix decides: add `/srv/shop/node_modules/@acme/` to keep those
+  packages as your own.
+- A function's prefix, such as `main.`, doesn't say where your project's folder is, so give that
+  folder as a prefix too. Without it, the name has to be in both the path and the function's
+  package, as in Go's `acme.com/shop/vendor/orm.Get`.
+
 ## The group key
 The signature changes with a release's folder, with library frames, and with where an overflow
 struck. Once a frame of yours counts, the key stays the same when line numbers change, when your
@@ -76,7 +100,8 @@ two keys differ, compare `types` and `places`. If no frame counts, there's no ke
 empty.
 
 - **Threads.** Nothing counts from the second heading on. In `go`, a heading is a message's line
-  that starts with `goroutine ` and a number other than 0. The other built-in formats have none.
+  that starts with `goroutine ` and a number other than 0, after any margin. The other built-in
+  formats have none.
 - **Places.** Your own frames count, shown or folded. If none is yours, every frame counts. A place
   is the frame's function and file. Of the file, only what follows the last `/` or `\` is kept. In
   the function, the text after each `$`, up to the next `$` or `.` or the end, is dropped if it has
@@ -91,7 +116,8 @@ empty.
   below it, or the one just above where the innermost frame comes last. `go` names no types.
 
 These rules are guesses, and have limits:
-- The key depends on your prefixes, so changing which frames are yours can change it.
+- The key depends on your prefixes and library folders, so changing which frames are yours can
+  change it.
 - A cycle that isn't listed twice can still split a group, as in Node, which lists ten frames.
 - Two bugs with the same types and places share a key, such as two in one function.
 
@@ -141,7 +167,7 @@ holes, optional parts and stretches of text. `Format` also takes:
   patterns, and any of them may be anywhere in a message's line.
 
 ## What's proved
-For every trace, format and list of prefixes:
+For every trace and format, and any prefixes and library folders:
 - **Nothing is lost or moved.** The trace is cut at line ends into frames and messages, with nothing
   left over. Each is either shown word for word and in its place, or is a frame that's counted in
   the fold in its place. `text` is those pieces in order, and each starts a new line.
@@ -160,6 +186,9 @@ For every trace, format and list of prefixes:
 - **The signature ignores line numbers.** Two traces have the same one if they're read as the same
   functions, files and types of error, in the same places. `own` and `min_library_run` don't change
   it, and it's none just when no frame was found.
+- **Library folders never change the signature or `frame_count`.** They only take frames away from
+  yours, and take none if no name is given, or if each is empty or has a `/` or `\`. Finding the
+  frames that they do take is only tested.
 - **`types` and `places` are just what the rules above give** for the lines as they were read,
   sorted and with no repeats. Working out one frame's place is only tested.
 - **The group key is made from those two lists alone.** It's none, and they're empty, just when no
@@ -171,8 +200,8 @@ For every trace, format and list of prefixes:
 - **`condense` and `Format` never panic, and always end,** given enough memory, and stack for 256
   nested calls. So a program with `must not panic` and `must terminate` can call `condense`.
 
-The claims are on `condense`, `entries_of` and `crashed_thread`, and in proved.stet. promises.stet
-and group_rules.stet define their terms.
+The claims are on `condense`, `entries_of`, `crashed_thread` and `is_dependency`, and in
+proved.stet. promises.stet and group_rules.stet define their terms.
 
 ## What's only tested
 - **Reading a trace:** which lines are frames, and their functions, files, lines and types of error.
@@ -182,6 +211,10 @@ and group_rules.stet define their terms.
   have to match exactly. Generated messages that resemble frames are put above real traces.
 - **Which frames are yours.** The claims define that just as the code does. tests/names.tests checks
   it on generated names, folders and class loaders. Windows paths haven't been tried on Node.
+- **Which frames are a dependency's.** The claims take the code's answer for that. project.tests has
+  examples of each rule, and tests/names.tests generates Node's names and folders. Generated crashes
+  in each format have to fold and group as if their dependencies were outside the project, also
+  after it moves into a folder with a library folder's name.
 - **Finding an origin by `raisers` or `omissions`.** tests/origins.tests makes up Go panics and Java
   causes, and looks for the frame where each arose.
 - **That recursion is folded,** that a cycle is the shortest one, and that nothing more is folded
