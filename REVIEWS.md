@@ -1,0 +1,104 @@
+# Reviews
+
+## 2027-01-08, after library folders were added (3cd613b)
+I tried real crashes from Java, Python, Go, gdb and AddressSanitizer, with overflows, causes, groups
+of errors, vendored modules and moves between folders. Node's traces and Lua's were written by hand.
+On 3,000 generated Node, Python and Go traces with known owners, URLs, evals and odd folder names,
+library folders always gave the right places. A million frames, hundreds of thousands of errors and
+lines of several megabytes caused no panic or stall.
+
+### Bugs, worst first
+Bugs 1 and 3 use `Format(["at <function> in <file>:<line>"])`. Both also show on a real
+AddressSanitizer trace of a C++ program.
+
+1. **A library folder above the project hides the user's own frames.** Own `shop::`, and the name
+   `vendor`:
+   ```
+   boom
+   at shop::price(int) in /opt/vendor/shop/a.cc:5
+   at shop::total(shop::Order) in /opt/vendor/shop/a.cc:6
+   at shop::bill(shop::Order) in /opt/vendor/shop/a.cc:7
+   at shop::pay(shop::Order) in /opt/vendor/shop/a.cc:8
+   ```
+   It should be shown whole, with four places and the key that it has in `/opt/shop/`. The frames
+   are the user's only by their function, so README.md and NOTES.md say that a name in the path
+   isn't enough. Instead the last three become `... 3 library frames`, only `shop::price(int)` has a
+   place, and the key differs. That breaks rules 3 and 7.
+2. **The user's Go frames are hidden if their package's last name has a dot,** as in
+   `acme.com/shop.v2` or `nats.go`. Format `go`, own `main.` and `acme.com/shop.v2`. Go itself
+   prints the dot as `%2e`:
+   ```
+   panic: x
+
+   goroutine 1 [running]:
+   main.boom()
+   	/srv/shop/m.go:5 +0x38
+   acme.com/shop%2ev2.C(...)
+   	/srv/shop/s.go:4
+   acme.com/shop%2ev2.B(...)
+   	/srv/shop/s.go:3
+   acme.com/shop%2ev2.A(...)
+   	/srv/shop/s.go:2
+   ```
+   It should be shown whole, with four places, since the module's path is the prefix that README.md
+   suggests for Go, and SPEC.md keeps the user's code in view. Instead A, B and C become
+   `... 3 library frames`, and only `main.boom` has a place. The module's subpackages do count.
+3. **A library's frame counts as the user's if its first parameter has one of their types.** Own
+   `shop::`, and no names:
+   ```
+   boom
+   at shop::price(int) in /srv/shop/a.cc:5
+   at lib::a(shop::Order) in /usr/include/lib.h:6
+   at lib::b(shop::Order) in /usr/include/lib.h:7
+   at lib::c(shop::Order) in /usr/include/lib.h:8
+   ```
+   The last three should be folded and have no places, since no function or file of theirs starts
+   with the prefix. README.md looks after a `(` only for Node's paths. Instead they're all shown and
+   all have places, so renaming `lib::b` changes the key, against rule 7. With `(const shop::Order)`
+   they're folded. In the real trace, this happened to all four frames of `std::function`.
+4. **A library folder is ignored when a frame's `<detail>` mentions its file.**
+   `Format(["<file>:<line>: in <detail>"])`, own `/srv/shop/`, and the name `vendor`. This is how
+   Lua prints a function that has no name:
+   ```
+   boom
+   /srv/shop/vendor/web.lua:12: in function </srv/shop/vendor/web.lua:10>
+   /srv/shop/cart.lua:4: in main chunk
+   ```
+   Only `cart.lua` should have a place, since names work in a user's own format too. Instead
+   `web.lua` has one as well, and three such frames in a row aren't folded. With `in function <?>`,
+   the answer is right.
+5. **Python errors have no type if their class is local, or its name isn't ASCII.** Format `python`,
+   own `/srv/`:
+   ```
+   Traceback (most recent call last):
+     File "/srv/a.py", line 1, in f
+   mk.<locals>.AError: x
+   ```
+   `types` should have the error's type, whose name ends in `Error`. It's empty. So with
+   `mk.<locals>.BError` or `GrößeError` in its place, the signature and the key are the same.
+6. **With an empty prefix, an unpaired parenthesis hides a library folder.** Format `node`, own
+   `""`, and the name `node_modules`. The frame `at g (/srv/node_modules/a(b/x.js:1:1)` should be a
+   library's, since NOTES.md says "anywhere in their path". It stays the user's: it has a place, and
+   three in a row aren't folded. The same goes for `(a)/1) b` in place of `a(b`.
+
+Mending any of these changes some keys that users may have stored, which rule 8 forbids. Bugs 1, 4
+and 6 affect only those who name library folders.
+
+### For the owner to decide
+These follow the rules as they're written, but could hurt a user.
+- **`go mod vendor` isn't recognized from a function's prefix.** With own `acme.com/` and the name
+  `vendor`, `acme.com/orm.Get` in `/srv/shop/vendor/acme.com/orm/` stays the user's. So does a
+  dependency's closure that Go inlines as `main.main.Wrap.func2`. Go's modules don't put `vendor` in
+  a package's name, as README.md's example does. Adding `/srv/shop/` as a prefix mends both.
+- **A move can change a Go key,** as NOTES.md's second question says. With own `acme.com/shop` and
+  the name `vendor`, `acme.com/shop/vendor.G` in `shop/suppliers/` loses its place when the project
+  moves from `/srv/` to `/srv/vendor/`.
+- **One prefix can switch a name off.** With own `/srv/shop/` and `/srv/shop/node`, meant for a
+  folder called `node`, everything in `/srv/shop/node_modules/` stays the user's.
+- **A Go panic has no key if a later line of its message begins like `goroutine 3 stuck`.** That
+  counts as the first heading, so the thread that crashed is left out.
+- **A message's line that looks like a frame can cost the message or the origin.** In `node`, under
+  `Error: bad config`, four lines such as `at a.yaml:3:5` are cut to one. After a single such line,
+  the library frame where the error arose is folded.
+- **Names are slow beside many prefixes.** A million frames with 201 prefixes take 2 s with no name,
+  and 15 s with one. One prefix and 100 names take 10 s. README.md says one to three seconds.
