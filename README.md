@@ -167,36 +167,44 @@ holes, optional parts and stretches of text. `Format` also takes:
   patterns, and any of them may be anywhere in a message's line.
 
 ## What's proved
-For every trace and format, and any prefixes and library folders:
-- **Nothing is lost or moved.** The trace is cut at line ends into frames and messages, with nothing
-  left over. Each is either shown word for word and in its place, or is a frame that's counted in
-  the fold in its place. `text` is those pieces in order, and each starts a new line.
+The proofs hold for every trace and format, and any prefixes and library folders. But they take
+these answers from the code, and don't show that they're right:
+- **How each line is read:** whether it's a frame or a message, and what it names. A message that's
+  taken for a frame can be folded.
+- **Which frames are yours,** and which are a dependency's. One of yours that's taken for a
+  library's can be folded, and left out of the key.
+- **Each frame's place.**
+
+Those are only tested, and REVIEWS.md has cases where the first two are wrong. Given them:
+- **Nothing is lost or moved.** Every line of the trace belongs to a frame or a message. Each of
+  those is shown word for word and in order, or is a frame that's counted in the fold that replaces
+  it. `text` is the pieces put together, and each starts a new line.
 - **The counts add up.** The frames shown and the folded counts come to `frame_count`, which is the
   number of frames that were found. A fold's line begins with its count, after a margin and `...`.
 - **Every message is shown,** and so is the frame where each error arose: the innermost of each run
-  of frames, and any that was found by `raisers` or `omissions`. Finding those is only tested.
+  of frames, and any that was found by `raisers` or `omissions`. Finding those is only tested. A run
+  is frames with no message between them.
 - **A frame of yours is hidden only** if one with the same function, file, line, column and detail
   is shown.
 - **Each fold's `reason` is true.** A library fold has no frame of yours. Each frame of a cycle
-  repeats the one that many places further in, and each of a recursion repeats some frame further
-  in, with no message between them. A shared frame is part of a tail that the cause ends in too.
+  repeats the one that many frames further in, and each of a recursion repeats some frame further
+  in, in the same run. A shared frame is part of a tail that the cause ends in too. The cause is
+  taken to be the next run, even if that's another thread or more of the same error.
 - **A shared tail of two frames or more is folded,** unless an error arose in one of those frames.
 - **`min_library_run` library frames in a row are never all shown,** unless an error arose in one of
-  them, or one comes up again further out with no message between.
-- **The signature ignores line numbers.** Two traces have the same one if they're read as the same
-  functions, files and types of error, in the same places. `own` and `min_library_run` don't change
-  it, and it's none just when no frame was found.
-- **Library folders never change the signature or `frame_count`.** They only take frames away from
-  yours, and take none if no name is given, or if each is empty or has a `/` or `\`. Finding the
-  frames that they do take is only tested.
-- **`types` and `places` are just what the rules above give** for the lines as they were read,
-  sorted and with no repeats. Working out one frame's place is only tested.
+  them, or one comes up again further out in the same run.
+- **The signature ignores line numbers.** Two traces have the same one if, line for line, they're
+  read as the same functions, files and types of error. `own` and `min_library_run` don't change it,
+  and it's none just when no frame was found.
+- **Library folders never change the signature or `frame_count`.** They never make a frame yours.
+  With no names, or only ones that are empty or have a `/` or `\`, they take no frame from you.
+- **`types` and `places` are just what the group key's rules give,** sorted and with no repeats.
 - **The group key is made from those two lists alone.** It's none, and they're empty, just when no
   frame comes before the second heading.
-- **A deploy leaves the key alone,** once a frame of yours counts. Two crashed threads have the same
-  key if their messages are read alike, and the same frames are yours and have the same places. Line
-  numbers and library frames' names may differ, and one may have an extra run of library frames
-  beside any frame. That a move to another folder leaves a frame's place alone is only tested.
+- **A deploy leaves the key alone,** once a frame of yours counts, provided that the messages are
+  read alike, and that the same frames are yours and keep their places. Library frames may be
+  renamed, and more may be put beside any frame. That new line numbers or a move to another folder
+  leave your frames yours, with the same places, is only tested.
 - **`condense` and `Format` never panic, and always end,** given enough memory, and stack for 256
   nested calls. So a program with `must not panic` and `must terminate` can call `condense`.
 
