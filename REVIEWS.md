@@ -102,3 +102,92 @@ These follow the rules as they're written, but could hurt a user.
   the library frame where the error arose is folded.
 - **Names are slow beside many prefixes.** A million frames with 201 prefixes take 2 s with no name,
   and 15 s with one. One prefix and 100 names take 10 s. README.md says one to three seconds.
+
+## 2027-01-08, a second look at the same code (9c6c5ba)
+The review above looked mostly at whose a frame is, so I looked at types, signatures, origins and
+patterns. I tried real Java causes, thread dumps and hidden classes, Go's fatal errors and recovered
+panics, and Python's pools, groups and overflows. Node's traces were written by hand.
+
+These showed no bug: 2,500 random patterns on 100 lines each, compared with Python's `re`; each
+fixture with CRLF, with a margin, twice over and condensed again; a million frames that nearly
+repeat; and README.md's program after `stet add`, with a test of the largest `min_library_run`.
+
+### Bugs, worst first
+The numbers go on from the review above.
+
+7. **A Node error has no type if its message begins with a line break,** as Prisma's do. Format
+   `node`, own `/srv/`. Node leaves a space after the first line's colon:
+   ```
+   TypeError: 
+   Invalid call to find
+       at f (/srv/a.js:1:1)
+   ```
+   `types` should be `TypeError`, with the signature and key of `TypeError: Invalid call to find`,
+   since both depend on the type and not on the wording. Instead it's empty, so a `RangeError` has
+   the same signature and key. With `price: missing` or `name: missing` as the second line, the type
+   is `price` or `name`, and both change. `AggregateError [ECONNREFUSED]: ` has no type either.
+8. **The frame where a Go fatal error arose is folded.** Format `go`, own `main.`, cut from a real
+   crash:
+   ```
+   fatal error: concurrent map writes
+
+   goroutine 7 [running]:
+   internal/runtime/maps.fatal({0x4afa70?, 0x0?})
+   	runtime/panic.go:1181 +0x18
+   lib.store(...)
+   	lib/l.go:5
+   lib.put(...)
+   	lib/l.go:6
+   lib.Set(...)
+   	lib/l.go:7
+   ```
+   `lib.store` wrote to the map, so it should be shown (SPEC.md, rule 2), as the caller of `panic`
+   is. Instead it's in `... 3 library frames`, and only the runtime's helper is shown. Under
+   `GOTRACEBACK=system`, a library's write to a nil map or close of a nil channel is lost likewise.
+9. **The signature leaves out a cause's type if the error above it lists no frames.** Java prints
+   this when an error is wrapped twice on one line. Format `java`:
+   ```
+   java.lang.RuntimeException: no price
+   	at a.Shop.load(Shop.java:5)
+   Caused by: java.io.IOException: no price
+   	... 1 more
+   Caused by: java.lang.NullPointerException
+   	at a.Shop.price(Shop.java:4)
+   	... 1 more
+   ```
+   With `ArithmeticException` as the root cause the signature should differ, since README.md puts
+   each error's type in it. Both give `5072b15e…`. Without lines 3 and 4 they do differ. In Python,
+   the type of an error that was never raised, in a group or in the middle of a chain, is left out
+   too. The keys are right.
+10. **Java frames with no line number are misread or missed.** Format `java`, own `a.`, and one
+    frame under `java.lang.Error`:
+    - `at a.Shop.price(Shop.java)`, as after `javac -g:source`, should have the file `Shop.java`,
+      and the signature and key that `(Shop.java:4)` gives (rules 5 and 7). Its file is `Shop`, and
+      both differ. formats.tests pins this reading.
+    - With `(Shop.groovy)`, `(Shop.scala)` or `(java.base@17.0.15/Native Method)`, there should be
+      one frame (rule 1). There's none, and so no signature or key. A real dump from `kill -3`
+      listed 24 frames, and `frame_count` was 19.
+11. **All methods of a Java hidden class have one place.** Format `java`, own `a.`, and under
+    `java.lang.Error` the frame `at a.Rule/0x00007f4fec000400.a(Rule.java:2)`. Its function should
+    be `a.Rule.a`. It's `a.Rule`, so a crash in `.b` has the same signature and key, though both
+    depend on the functions. I saw it in real traces under `-XX:+ShowHiddenFrames`.
+12. **The user's frames are hidden as repeats if `<detail>` is on two lines of a pattern.**
+    `Format(["<function> <detail>\n<file>:<line> <detail>"])`, own `f`, and the lines `boom`,
+    `f int`, `x.c:1 app`, `f long`, `x.c:1 app`, `f char` and `x.c:1 app`. It should be shown whole
+    (rule 3), since README.md says that `<detail>` tells frames apart, and only warns that "any
+    other hole" loses a text. Instead the last two become `... 2 frames repeating the 1 above`.
+
+Mending 8 or 12 needn't change a signature or a key. Mending 9 changes some signatures, and 7, 10
+and 11 some of both, which NOTES.md forbids.
+
+### For the owner to decide
+These follow the rules as they're written, but could hurt a user.
+- **An overflow's key can rest on a place that isn't in its cycle.** Two Python views overflowed in
+  `copy.deepcopy` and in `json.dumps`. Each had passed through the user's decorator twice, so they
+  shared a key, whose only place was `wrapper`. In Java, a `log` that calls its own overload joins
+  the key if the overflow strikes below it, which splits a group. README.md's limits name neither.
+- **Some other lines give the wrong type or none.** In Node, `cause: TypeError: y` has the type
+  `cause`, so a `RangeError` there has the same signature and key. `Uncaught TypeError: x` has no
+  type, and nor has a first line that starts with a byte order mark.
+- **Python's `faulthandler` dumps have no frames,** since they print `line 33 in f` with no comma.
+- **The demo takes `--library-folder NAME`, with a space, for two prefixes,** and says nothing.
