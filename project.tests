@@ -184,3 +184,28 @@ test "a prefix keeps a Go package that's in a library folder" {
   prefix = each("acme.com/vendor", "acme.com/vendor/orm.", "/srv/vendor/")
   expect not is_folded(frame, go, ["acme.com/", prefix])
 }
+
+const dotted_package = """
+  panic: x
+
+  goroutine 1 [running]:
+  main.boom()
+  \t/srv/shop/m.go:5 +0x38
+  acme.com/shop%2ev2.C(...)
+  \t/srv/shop/s.go:4
+  acme.com/shop%2ev2.B(...)
+  \t/srv/shop/s.go:3
+  acme.com/shop%2ev2.A(...)
+  \t/srv/shop/s.go:2
+  """
+
+test "a prefix matches a function as it's printed or with its escapes undone" {
+  prefix = each("acme.com/shop.v2", "acme.com/shop%2ev2")
+  condensed = condense(dotted_package, go, ["main.", prefix])
+  expect condensed.text == dotted_package
+  expect condensed.places.size == 4 and places_in(condensed)[0] == "acme.com/shop%2ev2.A s.go"
+  expect condensed.group_key == "351092c0081d1e57314007491c4f3309"
+
+  expect condense(dotted_package, go, ["main.", "acme.com/shop.v3"]).text.lines()
+    == dotted_package.lines()[..5] + ["... 3 library frames"]
+}
