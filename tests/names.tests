@@ -70,6 +70,50 @@ test "a Node frame is a dependency's just if a library folder is between its pro
     == if is_dependency { "{origin}... 1 library frame" } else { "{origin}{frame}" }
 }
 
+const package_parts: [Str] = ["a", ".", ".v2", "/a", "-", "ö", " ", "%", "%2e", "+"]
+
+type PackagePart = Int where 0 <= it < package_parts.size
+type PackageName = List<PackagePart> where it.size <= 4
+
+fn package_of(name: PackageName) -> Text { name.map(part => package_parts[part]).join("") }
+
+// Go escapes these bytes in a package's path, and the dots in its last name.
+fn go_frame(package: Str, function: Str) -> Text {
+  last_slash = package.bytes.find_last('/') else -1
+  var printed = ""
+  for at, byte in package.bytes {
+    is_escaped =
+      byte <= ' ' or byte >= 0x7f or byte is '%' | '"' or (byte == '.' and at > last_slash)
+    printed += if is_escaped { "%{Int(byte).hex(2)}" } else { "{Char(byte)}" }
+  }
+
+  "{printed}.{function}(0x1)\n\t/srv/{package}/a.go:1 +0x1d"
+}
+
+fn is_own(frame: Str, format: Format, own: [Str], library_folders: [Str] = []) -> Bool {
+  condense("{frame}\n{frame}", format, own, 1, library_folders).pieces.map(piece => piece.kind)
+    == [:frame, :frame]
+}
+
+test "a Go frame is the user's just if it's in their module, and not in its library folder" (
+  name: PackageName,
+  below: PackageName,
+) {
+  module = "acme.com/shop{package_of(name)}"
+  inner = "orm{package_of(below)}"
+  function = each("F", "(*T).F")
+  names: List<Str> = ["vendor"]
+
+  own = go_frame(each(module, "{module}/{inner}"), function)
+  expect is_own(own, condenser.go, [module], names)
+  expect not is_own(own, condenser.go, ["{module}other"], names)
+
+  vendored = go_frame("{module}/vendor/{inner}", function)
+  expect is_own(vendored, condenser.go, [module])
+  expect not is_own(vendored, condenser.go, [module], names)
+  expect is_own(vendored, condenser.go, [module, "{module}/vendor/{inner}"], names)
+}
+
 test "a Java frame's owner and signature don't depend on where its class was loaded" (
   loader: OddText,
   address: u32,
