@@ -21,9 +21,10 @@
 7. Once a frame of mine counts, the group key stays the same when line numbers change, when my code
    moves to another folder and my prefixes with it, and when library frames are renamed or more are
    put beside them.
-8. A group key stays the same from one release to the next.
-9. With no library folders named, every result is as it was before there were any, and calls that
-   users have written keep working.
+8. A group key stays the same from one release to the next, apart from the traces that README.md
+   lists under "If you store keys".
+9. With no library folders named, every result is as it was before there were any, apart from those
+   traces. Calls that users have written keep working, and no trace's number of frames changes.
 10. The names of library folders never change the signature or the number of frames.
 
 ## Other rules

@@ -62,6 +62,9 @@ folder as it's named: Node's paths are also looked for with a URL's escapes undo
 `(` where a name or a folder has parentheses. On Windows, give both `C:\shop\` and `/C:/shop/`,
 since that's how an ES module's URL spells it.
 
+A function matches as it's printed or with its escapes undone, so `acme.com/shop.v2` matches Go's
+`acme.com/shop%2ev2.Pay`. Its place keeps the function as it's printed.
+
 | Format | A typical prefix | Leave out of the prefix |
 |-|-|-|
 | `condenser.java` | `com.acme.` | A loader or a module, such as `app//` |
@@ -95,9 +98,9 @@ prefixes can. It never changes the signature or `frame_count`.
 The signature changes with a release's folder, with library frames, and with where an overflow
 struck. Once a frame of yours counts, the key stays the same when line numbers change, when your
 code moves to another folder and your prefixes with it, and when library frames are renamed or more
-are put beside them. It also stays the same from one release of this package to the next. To see why
-two keys differ, compare `types` and `places`. If no frame counts, there's no key, and both are
-empty.
+are put beside them. It also stays the same from one release of this package to the next, apart from
+the traces that are listed under "If you store keys". To see why two keys differ, compare `types`
+and `places`. If no frame counts, there's no key, and both are empty.
 
 - **Threads.** Nothing counts from the second heading on. In `go`, a heading is a message's line
   that starts with `goroutine ` and a number other than 0, after any margin. The other built-in
@@ -120,6 +123,12 @@ These rules are guesses, and have limits:
   change it.
 - A cycle that isn't listed twice can still split a group, as in Node, which lists ten frames.
 - Two bugs with the same types and places share a key, such as two in one function.
+
+### If you store keys
+Earlier releases misread these traces, which can now have new keys. No other trace's key has
+changed, and no signature.
+- A prefix matches a function only with its escapes undone, as `acme.com/shop.v2` does in Go. Those
+  frames are now yours.
 
 ## Describing another format
 ```stet
@@ -218,7 +227,8 @@ proved.stet. promises.stet and group_rules.stet define their terms.
   runtimes, also renumbered, and on generated ones in each format, whose short text and signature
   have to match exactly. Generated messages that resemble frames are put above real traces.
 - **Which frames are yours.** The claims define that just as the code does. tests/names.tests checks
-  it on generated names, folders and class loaders. Windows paths haven't been tried on Node.
+  it on generated names, folders, Go modules and class loaders. Windows paths haven't been tried on
+  Node.
 - **Which frames are a dependency's.** The claims take the code's answer for that. project.tests has
   examples of each rule, and tests/names.tests generates Node's names and folders. Generated crashes
   in each format have to fold and group as if their dependencies were outside the project, also

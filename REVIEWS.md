@@ -24,25 +24,6 @@ AddressSanitizer trace of a C++ program.
    are the user's only by their function, so README.md and NOTES.md say that a name in the path
    isn't enough. Instead the last three become `... 3 library frames`, only `shop::price(int)` has a
    place, and the key differs. That breaks rules 3 and 7.
-2. **The user's Go frames are hidden if their package's last name has a dot,** as in
-   `acme.com/shop.v2` or `nats.go`. Format `go`, own `main.` and `acme.com/shop.v2`. Go itself
-   prints the dot as `%2e`:
-   ```
-   panic: x
-
-   goroutine 1 [running]:
-   main.boom()
-   	/srv/shop/m.go:5 +0x38
-   acme.com/shop%2ev2.C(...)
-   	/srv/shop/s.go:4
-   acme.com/shop%2ev2.B(...)
-   	/srv/shop/s.go:3
-   acme.com/shop%2ev2.A(...)
-   	/srv/shop/s.go:2
-   ```
-   It should be shown whole, with four places, since the module's path is the prefix that README.md
-   suggests for Go, and SPEC.md keeps the user's code in view. Instead A, B and C become
-   `... 3 library frames`, and only `main.boom` has a place. The module's subpackages do count.
 3. **A library's frame counts as the user's if its first parameter has one of their types.** Own
    `shop::`, and no names:
    ```

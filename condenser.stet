@@ -51,9 +51,10 @@ pub data Condensed {
 }
 
 // A frame is the user's own if its function or its file starts with one of the prefixes in `own`,
-// or the path that Node prints in parentheses or as a URL does. But it's a library's if the project
-// keeps its file in a folder that `library_folders` names, such as `node_modules`. Fewer than
-// `min_library_run` library frames in a row aren't folded.
+// or the path that Node prints in parentheses or as a URL does. A function also matches with its
+// escapes undone. But it's a library's if the project keeps its file in a folder that
+// `library_folders` names, such as `node_modules`. Fewer than `min_library_run` library frames in a
+// row aren't folded.
 pub fn condense(
   trace: Str,
   format: Format,

@@ -4,7 +4,7 @@
 part proofs/folding
 
 import ./layout { Entry, Site }
-import ./project { Project }
+import ./project { Project, function_has_prefix }
 import ./promises {
   is_in_shared_tail, is_true, next_frame, next_message, repeats, shows_library_run,
   starts_foldable_tail,
@@ -39,7 +39,7 @@ pub fn Rules.is_own(self, entry: Entry) -> Bool {
 }
 
 fn has_prefix(site: Site, own: [Str]) -> Bool {
-  own.any(prefix => site.function.starts_with(prefix) or site.file.starts_with(prefix))
+  own.any(prefix => function_has_prefix(site.function, prefix) or site.file.starts_with(prefix))
     or holds_own_path(site, own)
 }
 

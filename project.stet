@@ -7,6 +7,12 @@ pub data Project { prefixes: [Str], library_folders: [Str] }
 
 const separators = ascii_set(`/\`)
 
+// Go escapes some bytes in a package's path, such as the dot in `shop.v2`.
+pub fn function_has_prefix(function: Str, prefix: Str) -> Bool {
+  function.starts_with(prefix)
+    or (function.has('%') and function.percent_decode_lenient().starts_with(prefix))
+}
+
 // Says whether the frame's file is in a library folder that's inside the project.
 pub fn Project.is_dependency(self, site: Site) -> Bool {
   claim if result { @library_folders.any(name => can_name_folder(name)) }
@@ -41,8 +47,8 @@ fn Project.is_in_library_package(self, site: Site) -> Bool {
   in_path = folders_in(site.file, "")
   var is_inside = false
   for prefix in @prefixes {
-    if not site.function.starts_with(prefix) { continue }
-    in_package = folders_in(package.strip_prefix(prefix) else return false, prefix)
+    if not function_has_prefix(site.function, prefix) { continue }
+    in_package = folders_in(without_prefix(package, prefix) else return false, prefix)
     if not @library_folders.any(
       name => has_folder(in_package, name) and has_folder(in_path, name)
     ) {
@@ -88,8 +94,8 @@ fn path_after(prefix: Str, place: [u8]) -> [u8]? {
   found
 }
 
-// Returns what follows the prefix, which may be spelled as a URL. That keeps its escapes, so that
-// an escaped separator isn't taken for one.
+// Returns what follows the prefix, which may be spelled with escapes or as a URL. That keeps its
+// escapes, so that an escaped separator isn't taken for one.
 fn without_prefix(path: [u8], prefix: Str) -> [u8]? {
   from path
 

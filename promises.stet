@@ -13,8 +13,13 @@ pub spec fn is_own(entry: Entry, own: Project) -> Bool {
 }
 
 spec fn has_prefix(site: Site, own: [Str]) -> Bool {
-  own.any(prefix => site.function.starts_with(prefix) or site.file.starts_with(prefix))
+  own.any(prefix => names_function(prefix, site.function) or site.file.starts_with(prefix))
     or holds_own_path(site, own)
+}
+
+spec fn names_function(prefix: Str, function: Str) -> Bool {
+  function.starts_with(prefix)
+    or (function.has('%') and function.bytes.percent_decoded_leniently(false).starts_with(prefix))
 }
 
 spec fn holds_own_path(site: Site, own: [Str]) -> Bool {
