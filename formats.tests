@@ -277,3 +277,23 @@ test "the frame where a Java cause arose is shown, even if only its wrapper list
   short = condenser.condense(java_frameless_trace.utf8_lossy(), java, ["W.main"], 2).text
   expect short.contains("\tat W.read(W.java:2)\n\t... 2 library frames\n")
 }
+
+test "a Node error has its type even if its message is empty or begins with a line break" {
+  message = each(
+    "TypeError: Invalid call to find",
+    "TypeError:\nInvalid call to find",
+    "TypeError: \nInvalid call to find",
+    "TypeError: \nprice: missing",
+    "Stack:\nTypeError: x",
+  )
+
+  condensed = condenser.condense("{message}\n    at f (/srv/a.js:1:1)", node, ["/srv/"])
+  expect condensed.types == ["TypeError"]
+  expect condensed.signature == "65e4304a6d06eabdb6b7e62462ea0966"
+  expect condensed.group_key == "f6229c66a36783e217e7ca868b06cf24"
+}
+
+test "a Node error with a code has its type even if its message begins with a line break" {
+  trace = "AggregateError [ECONNREFUSED]: \nInvalid call to find\n    at f (/srv/a.js:1:1)"
+  expect condenser.condense(trace, node, ["/srv/"]).types == ["AggregateError"]
+}
