@@ -54,3 +54,36 @@ test "no two sentences make a Go frame" {
     }
   }
 }
+
+table Wording | text: Str {
+  space       | " "
+  tab         | "\t"
+  line_break  | "\n"
+  crlf        | "\r\n"
+  word        | "price"
+  label       | "price: missing"
+  colon       | ":"
+  remark      | " [7]"
+}
+
+test "a Node error's type, signature and key don't depend on its wording" (words: List<Wording>) {
+  name = each("Error", "TypeError", "DOMException", "db.$Query_2Error")
+  log = each("", "Stack:\n", "Errors [2]: \n")
+  head = each("", "  [cause]: ") + name + each("", " [ERR_X]")
+  frame = "\n    at f (/srv/a.js:1:1)"
+  plain = condense("{name}: x{frame}", condenser.node, ["/srv/"])
+
+  message = words.map(wording => wording.text).join("")
+  condensed = condense("{log}{head}: {message}{frame}", condenser.node, ["/srv/"])
+  expect condensed.types == ["{name}"]
+  expect condensed.signature == plain.signature and condensed.group_key == plain.group_key
+}
+
+test "a Node line that ends at a colon names no type unless it's plainly an error's" {
+  name = each("Stack", "Errors", "error", "ERROR", "ErrorCode", "Exceptions", "An Error")
+  line = each("", "[cause]: ") + name + each("", " [TypeError]") + each(":", ": ", ":\t")
+  frame = "at f (/srv/a.js:1:1)"
+  condensed = condense("{line}\n{frame}", condenser.node, [])
+  expect condensed.types.is_empty()
+  expect condensed.signature == condense(frame, condenser.node, []).signature
+}
