@@ -68,14 +68,15 @@
   `at config.yaml:3:5`, a stack that's quoted in a message, and Go's `Dial()` before `host:80`. It
   can be folded, and if it ends the message, it's shown in place of the frame where the error arose.
 - The signature ignores the wording of messages, and how deep a recursion went.
-- For the signature, an error's type is on the first line of its message that matches `errors`. That
+- For the signature, an error's type is on the first line of its message that names one. That
   can be a log's `SEVERE: …`, or the source line that Node quotes, such as `price: a.b,`.
 - The signature counts each function and file once for each error, library frames included. So names
   that a runtime makes up, such as `$Proxy42`, change it, and so does a stack overflow that strikes
   at another point of its cycle.
 - A signature stays the same from one release to the next, since users store them. It may change to
   mend a misreading only where it held something that's no function, file or type of error, such as
-  a message, an address or part of a class loader's name.
+  a message, an address or part of a class loader's name. The one exception is the Node error that
+  README.md lists under "If you store keys".
 - In a Node frame such as `at adds (twice) (/srv/a.js:1:2)`, or a nested eval's, the end of the name
   is read as part of the file. That's kept for the signature's sake, and prefixes look past it.
   Its place is (`adds`, `a.js`). Where a folder's parentheses get part of it read as the function or

@@ -122,13 +122,19 @@ These rules are guesses, and have limits:
 - The key depends on your prefixes and library folders, so changing which frames are yours can
   change it.
 - A cycle that isn't listed twice can still split a group, as in Node, which lists ten frames.
+- In `node`, a line that ends at the colon, as when a message is empty or begins with a line break,
+  names a type only if the name ends in `Error` or `Exception`. So a log's `Stack:` names none, and
+  nor does an error's `NotFound:`. That goes for the signature too.
 - Two bugs with the same types and places share a key, such as two in one function.
 
 ### If you store keys
 Earlier releases misread these traces, which can now have new keys. No other trace's key has
-changed, and no signature.
+changed, and only Node's errors below have new signatures.
 - A prefix matches a function only with its escapes undone, as `acme.com/shop.v2` does in Go. Those
   frames are now yours.
+- In `node`, a message's line ends at the colon after a type, as in `TypeError:` or
+  `[cause]: AggregateError [ECONNREFUSED]:`. It now names that type, so **the signature can be new
+  too.**
 
 ## Describing another format
 ```stet
@@ -153,7 +159,7 @@ patterns narrow: a line of a message that matches one counts as a frame, unless 
 | `<number>` | Digits that are ignored, such as a frame's position. |
 | `<nonzero>` | The same, but not if they're all 0. |
 | `<arguments>` | All the text up to the next parenthesis, which is ignored. |
-| `<error>` | An error's type, such as `java.io.IOException`. It's for `errors`. |
+| `<error>` | An error's type, such as `java.io.IOException`. It's for `errors` and `possible_errors`. |
 | `<count>` | Digits that count frames. It's for `omissions`. |
 | `[…]` | An optional part. |
 | `\[`, `\]`, `\<`, `\\` | That character. Write such a pattern in backticks. |
@@ -166,6 +172,8 @@ holes, optional parts and stretches of text. `Format` also takes:
 - `order: :innermost_last`, if the frame where an error arose is printed last, as in Python.
 - `has_source_lines: true`, if lines that are indented further than a frame belong to it.
 - `errors: ["<error>: <text>"]`, to put each error's type in the signature and the group key.
+- `possible_errors: ["<error>:"]`, for lines that name a type only if it ends in `Error` or
+  `Exception`. They're tried after `errors`.
 - `messages: ["at <number>:<number>"]`, for lines that match a frame's pattern but aren't frames.
 - `raisers: ["panic"]`, for functions that raise an error for their caller, which is then shown.
 - `omissions: ["... <count> more"]`, for lines that stand for frames which the error's wrapper
@@ -225,7 +233,8 @@ proved.stet. promises.stet and group_rules.stet define their terms.
   The proofs start from that reading, so they don't show that a line number stays out of a file's
   name, or that a message isn't taken for a frame. It's tested on real traces from the four
   runtimes, also renumbered, and on generated ones in each format, whose short text and signature
-  have to match exactly. Generated messages that resemble frames are put above real traces.
+  have to match exactly. Generated messages that resemble frames are put above real traces, and a
+  Node error has to keep its type under generated wordings.
 - **Which frames are yours.** The claims define that just as the code does. tests/names.tests checks
   it on generated names, folders, Go modules and class loaders. Windows paths haven't been tried on
   Node.

@@ -96,17 +96,6 @@ repeat; and README.md's program after `stet add`, with a test of the largest `mi
 ### Bugs, worst first
 The numbers go on from the review above.
 
-7. **A Node error has no type if its message begins with a line break,** as Prisma's do. Format
-   `node`, own `/srv/`. Node leaves a space after the first line's colon:
-   ```
-   TypeError: 
-   Invalid call to find
-       at f (/srv/a.js:1:1)
-   ```
-   `types` should be `TypeError`, with the signature and key of `TypeError: Invalid call to find`,
-   since both depend on the type and not on the wording. Instead it's empty, so a `RangeError` has
-   the same signature and key. With `price: missing` or `name: missing` as the second line, the type
-   is `price` or `name`, and both change. `AggregateError [ECONNREFUSED]: ` has no type either.
 8. **The frame where a Go fatal error arose is folded.** Format `go`, own `main.`, cut from a real
    crash:
    ```

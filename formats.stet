@@ -49,6 +49,8 @@ pub const python = Format(
 const node_start = "at [async ][new ]"
 const node_end = `[ {][,]`
 
+const node_error = `[\[cause\]: ]<error>[ \[<text>\]]`
+
 pub const node = Format(
   [
     node_start
@@ -59,12 +61,14 @@ pub const node = Format(
     node_start + "<function> (index <number>)" + node_end,
     node_start + "[file://]<file>:<line>:<column>" + node_end,
   ],
-  errors: [`[\[cause\]: ]<error>[ \[<text>\]][: <text>]`],
+  errors: [node_error + "[: <text>]"],
   // A time of day looks like a file, a line and a column.
   messages: [
     "at [<text> ][(][<number>-<number>-<number>T]<number>:<number>:<number>[)]" + node_end,
   ],
   overflows: ["Maximum call stack size exceeded"],
+  // The message is empty or begins with a line break. But a log's "Stack:" looks the same.
+  possible_errors: [node_error + ":"],
 )
 
 const go_place = "\n<file>:<line>[ +0x<text>][ fp=<text>][ pc=<text>]"

@@ -11,7 +11,7 @@ import ./folding { Rules }
 import ./group_rules {
   comes_up, comes_up_twice, has_type, is_kept_place, names_error, names_lowercase,
 }
-import ./layout { Entry, Order }
+import ./layout { Entry, Order, is_named_as_error }
 import ./places { Place, place_of }
 import ./promises
 
@@ -168,7 +168,7 @@ fn add_types(stretch: [Entry], heads_run: Bool, edit types: Set<Text>) {
           or any at in 0..done { names_error(stretch[at]) and stretch[at].error == name })
     }
 
-    if entry.error is some(name) and (name.ends_with("Error") or name.ends_with("Exception")) {
+    if entry.error is some(name) and is_named_as_error(name) {
       types.add(name)
       has_error = true
     }

@@ -17,6 +17,7 @@ pub type Format {
   omissions: List<Pattern>,
   headings: List<Pattern>,
   overflows: List<Text>,
+  possible_errors: List<Pattern>,
 }
 
 type LinesPattern { lines: List<Pattern> } where lines.size >= 1
@@ -43,7 +44,8 @@ pub data Entry {
 // where one of `messages` matches. `raisers` match the functions that raise an error for their
 // caller, and `omissions` the lines that count the frames which an error shares with its wrapper.
 // For the group key, `headings` match the line that begins each thread, and `overflows` are plain
-// words, any of which in a message's line says that the stack overflowed.
+// words, any of which in a message's line says that the stack overflowed. `possible_errors` are
+// tried after `errors`, and find a type only if its name ends in Error or Exception.
 pub fn Format.new(
   frames: [Str],
   order: Order = :innermost_first,
@@ -54,6 +56,7 @@ pub fn Format.new(
   omissions: [Str] = [],
   headings: [Str] = [],
   overflows: [Str] = [],
+  possible_errors: [Str] = [],
 ) -> Format fails BadPattern {
   Format {
     frames: frames.map(source => frame_pattern(source)),
@@ -65,6 +68,7 @@ pub fn Format.new(
     omissions: omissions.map(source => pattern_with(:count, source, :names_no_count)),
     headings: headings.map(source => Pattern(content_of(source))),
     overflows: overflows.map(words => "{words}"),
+    possible_errors: possible_errors.map(source => pattern_with(:error, source, :names_no_error)),
   }
 }
 
@@ -236,7 +240,16 @@ pub fn error_type(format: Format, line: Str) -> Str? {
     if error.read(content_of(line)) is some(fields) { return fields.error }
   }
 
+  for error in format.possible_errors {
+    fields = error.read(content_of(line)) else continue
+    if is_named_as_error(fields.error) { return fields.error }
+  }
+
   none
+}
+
+pub fn is_named_as_error(name: Str) -> Bool {
+  name.ends_with("Error") or name.ends_with("Exception")
 }
 
 fn Format.is_heading(self, line: Str) -> Bool {

@@ -59,6 +59,10 @@ test "the entries make up the trace" (trace: Text, has_source_lines: Bool) {
 
 test "an error pattern has to name the error" {
   expect Format(["at <file>"], errors: ["<text>"]) fails BadPattern { problem: :names_no_error, .. }
+  expect Format(["at <file>"], possible_errors: ["<text>"]) fails BadPattern {
+    problem: :names_no_error,
+    ..,
+  }
 }
 
 test "a pattern for omissions has to name the count" {
