@@ -297,3 +297,41 @@ test "a Node error with a code has its type even if its message begins with a li
   trace = "AggregateError [ECONNREFUSED]: \nInvalid call to find\n    at f (/srv/a.js:1:1)"
   expect condenser.condense(trace, node, ["/srv/"]).types == ["AggregateError"]
 }
+
+const map_writers = """
+  lib.store(...)
+  \tlib/l.go:5
+  lib.put(...)
+  \tlib/l.go:6
+  lib.add(...)
+  \tlib/l.go:7
+  lib.Set(...)
+  \tlib/l.go:8
+  """
+
+const fatal_heading = "fatal error: concurrent map writes\n\ngoroutine 7 [running]:\n"
+const fatal_call = "(\{0x4afa70?, 0x0?})\n\truntime/panic.go:1181 +0x18\n"
+
+test "the frame where a Go fatal error arose is shown" {
+  head = "{fatal_heading}internal/runtime/maps.fatal{fatal_call}"
+  condensed = condenser.condense("{head}{map_writers}", go, ["main."])
+  expect condensed.text == "{head}lib.store(...)\n\tlib/l.go:5\n... 3 library frames"
+  expect condensed.signature == "42b67f81e0b94cc3d3947a9f304dd96b"
+  expect condensed.group_key == "cceff6d774b44578654588670055fb56"
+}
+
+test "the frame where a Go panic arose is shown below the runtime's own frames" {
+  head = fatal_heading
+    + "panic(\{0x496cc0?, 0x54fe40?})\n\truntime/panic.go:879 +0x16f\n"
+    + "runtime.mapassign_fast64(0x1?, 0x2?, 0x3?)\n"
+    + "\tinternal/runtime/maps/runtime_fast64.go:198 +0x359\n"
+
+  expect condenser.condense("{head}{map_writers}", go, ["main."]).text
+    == "{head}lib.store(...)\n\tlib/l.go:5\n... 3 library frames"
+}
+
+test "no error arose in a Go frame that only waits in the runtime" {
+  head = "{fatal_heading}runtime.gopark{fatal_call}"
+  expect condenser.condense("{head}{map_writers}", go, ["main."]).text
+    == "{head}... 4 library frames"
+}
