@@ -19,6 +19,10 @@ const ways_to_panic: [[Str]] = [
   ["runtime.gopanic"],
   ["panic", "runtime.goPanicIndex"],
   ["panic", "runtime.panicmem", "runtime.sigpanic"],
+  ["panic", "runtime.closechan"],
+  ["runtime.throw", "runtime.mapassign_faststr"],
+  ["runtime.fatal", "internal/runtime/maps.(*Map).Delete", "runtime.mapdelete"],
+  ["internal/runtime/maps.fatal"],
 ]
 
 // Each panic's handler is above it, and may have panicked too.
@@ -42,6 +46,58 @@ test "every Go frame that panicked is shown" (stretches: List<Stretch>, run: Few
   expect origins.all(
     at => shows_frame(condensed, at) and shows_frame(condensed, functions.size + at)
   )
+}
+
+// A panic's caller is an origin, and so is the first frame outside the
+// runtime that's further out than a panic or a fatal error.
+table GoLine | function: Str                      | panics: Bool | is_fatal: Bool | is_runtime: Bool {
+  message    | ""                                 | false        | false          | false
+  panic      | "panic"                            | true         | false          | false
+  helper     | "runtime.goPanicIndex"             | true         | false          | true
+  signal     | "runtime.sigpanic"                 | true         | false          | true
+  fatal      | "runtime.fatal"                    | false        | true           | true
+  throw      | "runtime.throw"                    | false        | true           | true
+  map_fatal  | "internal/runtime/maps.fatal"      | false        | true           | true
+  runtime    | "runtime.fatalthrow"               | false        | false          | true
+  map        | "internal/runtime/maps.(*Map).Put" | false        | false          | true
+  debug      | "runtime/debug.Stack"              | false        | false          | false
+  mutex      | "internal/sync.fatal"              | false        | false          | false
+  library    | "lib.org/runtime.throw"            | false        | false          | false
+}
+
+fn is_go_origin(lines: [GoLine], at: Int) -> Bool {
+  if at == 0 or lines[at - 1] == :message { return true }
+  if lines[at - 1].panics and not lines[at].panics { return true }
+  not lines[at].is_runtime and any start in 0..at {
+    (lines[start].panics or lines[start].is_fatal)
+      and lines[start + 1..at].all(line => line.is_runtime)
+  }
+}
+
+// No frame repeats or is the user's, so all but the origins are folded.
+fn check_go_origins(lines: [GoLine]) {
+  var trace = "", origins = List<Text>()
+  for at, line in lines {
+    text = if line == :message {
+      "...5 frames elided...\n"
+    } else {
+      "{line.function}()\n\ta.go:{at}\n"
+    }
+
+    trace += text
+    if line != :message and is_go_origin(lines, at) { origins.push(text) }
+  }
+
+  shown = condense(trace, condenser.go, [], 1).pieces.filter(piece => piece.kind == :frame)
+  expect shown.map(piece => "{piece.text}") == origins
+}
+
+test "just the Go frames where an error arose are shown" (lines: List<GoLine>) {
+  check_go_origins(lines)
+}
+
+test "so it is in every Go trace of four lines" {
+  check_go_origins([each(GoLine.all), each(GoLine.all), each(GoLine.all), each(GoLine.all)])
 }
 
 type UpToFour = Int where 0 <= it <= 4
