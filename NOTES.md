@@ -24,7 +24,8 @@
 8. A group key stays the same from one release to the next, apart from the traces that README.md
    lists under "If you store keys".
 9. With no library folders named, every result is as it was before there were any, apart from those
-   traces. Calls that users have written keep working, and no trace's number of frames changes.
+   traces and the origins that are found past Go's runtime. Calls that users have written keep
+   working, and no trace's number of frames changes.
 10. The names of library folders never change the signature or the number of frames.
 
 ## Other rules
@@ -36,9 +37,11 @@
 - Any line that isn't a frame, even a blank one, ends a run of frames. Each run keeps its innermost
   frame, and no fold crosses such a line. After a runtime's own `...5 frames elided...`, "the trace
   above" or "below" can be another part of the same error.
-- An error also arose in the Go frame that called `panic`, or the runtime's helpers for it. A Java
-  error that's printed as only `... 4 more` arose four frames from the outer end of its wrapper, so
-  that frame is shown in every earlier run, counting the frames that each one omits.
+- A Java error that's printed as only `... 4 more` arose four frames from the outer end of its
+  wrapper, so that frame is shown in every earlier run, counting the frames that each one omits.
+- Go's helpers for `panic` are `runtime.gopanic`, `runtime.sigpanic` and the functions that start
+  with `runtime.panic` or `runtime.goPanic`. `panic` itself has no prefix of the runtime's, so it can
+  be the next frame outside the runtime, and is then shown.
 - A run's cause is the next run: the one below if the innermost frame comes first, and otherwise the
   one above. Words such as "Caused by" aren't needed, so threads in a dump share tails too.
 - A shared tail is folded first, then recursion, and then library frames. The first two need at

@@ -56,6 +56,13 @@ line takes nearly as much memory as a frame, even a blank one.
 | `... 640 frames repeating ones above` | `:recursion` | Recursion in no fixed order, as in a tree. |
 | `... 7 frames shared with the trace below` | `:shared` | Outermost frames that the error's cause also has. |
 
+The frame where each error arose is shown, even if it's a library's. In `go`, that takes in the
+caller of `panic` or of the runtime's helpers for it. It also takes in the next frame whose function
+doesn't start with `runtime.` or `internal/runtime/`, going outward in the same run from one of
+those, or from `runtime.fatal`, `runtime.throw` or `internal/runtime/maps.fatal`. That rule misses
+an error that's raised by way of any other package: the frame that misused a mutex, for one, can be
+folded.
+
 ## Your own code
 A frame is yours if its function or its file starts with one of the prefixes in `own`. Write a
 folder as it's named: Node's paths are also looked for with a URL's escapes undone, and after each
@@ -176,6 +183,9 @@ holes, optional parts and stretches of text. `Format` also takes:
   `Exception`. They're tried after `errors`.
 - `messages: ["at <number>:<number>"]`, for lines that match a frame's pattern but aren't frames.
 - `raisers: ["panic"]`, for functions that raise an error for their caller, which is then shown.
+- `fatals: ["runtime.throw"]` and `runtime_prefixes: ["runtime."]`, for errors that a runtime raises
+  deep in its own code. Going outward from a function in `fatals`, the next frame that has none of
+  the prefixes is shown. If you give prefixes, the same goes for `raisers`. Both are plain text.
 - `omissions: ["... <count> more"]`, for lines that stand for frames which the error's wrapper
   lists. If they're all of the error's frames, the one where it arose is shown in the wrapper.
 - `headings: ["Thread <number>"]`, for the line that begins each thread. The group key takes the
@@ -199,8 +209,8 @@ Those are only tested, and REVIEWS.md has cases where the first two are wrong. G
 - **The counts add up.** The frames shown and the folded counts come to `frame_count`, which is the
   number of frames that were found. A fold's line begins with its count, after a margin and `...`.
 - **Every message is shown,** and so is the frame where each error arose: the innermost of each run
-  of frames, and any that was found by `raisers` or `omissions`. Finding those is only tested. A run
-  is frames with no message between them.
+  of frames, and any that was found by `raisers`, `fatals` or `omissions`. Finding those is only
+  tested. A run is frames with no message between them.
 - **A frame of yours is hidden only** if one with the same function, file, line, column and detail
   is shown.
 - **Each fold's `reason` is true.** A library fold has no frame of yours. Each frame of a cycle
@@ -242,8 +252,8 @@ proved.stet. promises.stet and group_rules.stet define their terms.
   examples of each rule, and tests/names.tests generates Node's names and folders. Generated crashes
   in each format have to fold and group as if their dependencies were outside the project, also
   after it moves into a folder with a library folder's name.
-- **Finding an origin by `raisers` or `omissions`.** tests/origins.tests makes up Go panics and Java
-  causes, and looks for the frame where each arose.
+- **Finding an origin by `raisers`, `fatals` or `omissions`.** tests/origins.tests makes up Go's
+  panics and fatal errors and Java's causes, and looks for the frame where each arose.
 - **That recursion is folded,** that a cycle is the shortest one, and that nothing more is folded
   than NOTES.md says. Generated traces are compared with a plain model of those rules.
 - **The rest of a fold's line:** the words after its count, and which margin and line end it has.

@@ -96,24 +96,6 @@ repeat; and README.md's program after `stet add`, with a test of the largest `mi
 ### Bugs, worst first
 The numbers go on from the review above.
 
-8. **The frame where a Go fatal error arose is folded.** Format `go`, own `main.`, cut from a real
-   crash:
-   ```
-   fatal error: concurrent map writes
-
-   goroutine 7 [running]:
-   internal/runtime/maps.fatal({0x4afa70?, 0x0?})
-   	runtime/panic.go:1181 +0x18
-   lib.store(...)
-   	lib/l.go:5
-   lib.put(...)
-   	lib/l.go:6
-   lib.Set(...)
-   	lib/l.go:7
-   ```
-   `lib.store` wrote to the map, so it should be shown (SPEC.md, rule 2), as the caller of `panic`
-   is. Instead it's in `... 3 library frames`, and only the runtime's helper is shown. Under
-   `GOTRACEBACK=system`, a library's write to a nil map or close of a nil channel is lost likewise.
 9. **The signature leaves out a cause's type if the error above it lists no frames.** Java prints
    this when an error is wrapped twice on one line. Format `java`:
    ```
@@ -147,7 +129,7 @@ The numbers go on from the review above.
     (rule 3), since README.md says that `<detail>` tells frames apart, and only warns that "any
     other hole" loses a text. Instead the last two become `... 2 frames repeating the 1 above`.
 
-Mending 8 or 12 needn't change a signature or a key. Mending 9 changes some signatures, and 7, 10
+Mending 12 needn't change a signature or a key. Mending 9 changes some signatures, and 10
 and 11 some of both, which NOTES.md forbids.
 
 ### For the owner to decide

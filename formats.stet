@@ -90,4 +90,6 @@ pub const go = Format(
   ],
   headings: ["goroutine <nonzero><text>"],  // Goroutine 0 is the runtime's own stack.
   overflows: ["fatal error: stack overflow"],
+  fatals: ["runtime.fatal", "runtime.throw", "internal/runtime/maps.fatal"],
+  runtime_prefixes: ["runtime.", "internal/runtime/"],
 )

@@ -1,6 +1,6 @@
 // Splits a trace into frames and messages, by a description of how its lines look.
 
-import ./origins { Role }
+import ./origins { Call, Role }
 import ./pattern { BadPattern, Fields, Hole, Pattern, Problem }
 
 // Which end of an error's frames is the one where it arose. An error's cause is taken to be the
@@ -18,6 +18,8 @@ pub type Format {
   headings: List<Pattern>,
   overflows: List<Text>,
   possible_errors: List<Pattern>,
+  fatals: List<Text>,
+  runtime_prefixes: List<Text>,
 }
 
 type LinesPattern { lines: List<Pattern> } where lines.size >= 1
@@ -45,7 +47,9 @@ pub data Entry {
 // caller, and `omissions` the lines that count the frames which an error shares with its wrapper.
 // For the group key, `headings` match the line that begins each thread, and `overflows` are plain
 // words, any of which in a message's line says that the stack overflowed. `possible_errors` are
-// tried after `errors`, and find a type only if its name ends in Error or Exception.
+// tried after `errors`, and find a type only if its name ends in Error or Exception. `fatals` name
+// the functions that raise an error for the next frame whose function has none of
+// `runtime_prefixes`. If there are such prefixes, `raisers` do that too. Both lists are plain text.
 pub fn Format.new(
   frames: [Str],
   order: Order = :innermost_first,
@@ -57,6 +61,8 @@ pub fn Format.new(
   headings: [Str] = [],
   overflows: [Str] = [],
   possible_errors: [Str] = [],
+  fatals: [Str] = [],
+  runtime_prefixes: [Str] = [],
 ) -> Format fails BadPattern {
   Format {
     frames: frames.map(source => frame_pattern(source)),
@@ -69,6 +75,8 @@ pub fn Format.new(
     headings: headings.map(source => Pattern(content_of(source))),
     overflows: overflows.map(words => "{words}"),
     possible_errors: possible_errors.map(source => pattern_with(:error, source, :names_no_error)),
+    fatals: fatals.map(name => "{name}"),
+    runtime_prefixes: runtime_prefixes.map(prefix => "{prefix}"),
   }
 }
 
@@ -138,13 +146,7 @@ fn Format.buried_origins(self, entries: [Entry]) -> List<Bool> {
 }
 
 fn Format.role_of(self, entry: Entry) -> Role {
-  if entry.site is some(site) {
-    return if @raisers.any(raiser => raiser.read(site.function) is not none) {
-      :raiser
-    } else {
-      :frame
-    }
-  }
+  if entry.site is some(site) { return :frame(@call_of(site.function)) }
 
   for omission in @omissions {
     fields = omission.read(content_of(entry.text)) else continue
@@ -156,6 +158,16 @@ fn Format.role_of(self, entry: Entry) -> Role {
   }
 
   :message
+}
+
+fn Format.call_of(self, function: Str) -> Call {
+  is_raiser = @raisers.any(raiser => raiser.read(function) is not none)
+  Call {
+    is_raiser,
+    blames_runtime_caller: @fatals.any(name => name == function)
+      or (is_raiser and not @runtime_prefixes.is_empty()),
+    is_runtime: @runtime_prefixes.any(prefix => function.starts_with(prefix)),
+  }
 }
 
 // Returns the site of the frame that begins at `start`, if any, and where the entry ends.

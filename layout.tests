@@ -88,6 +88,17 @@ test "an error arose in the frame that called the raisers" {
   ) == ["at b"]
 }
 
+test "a fatal error arose in the next frame that isn't the runtime's" {
+  order = each(Order.all)
+  format = Format(["at <function>"], order, fatals: ["die"], runtime_prefixes: ["vm."])
+  lines: List<Str> = ["at a", "at die", "at vm.b", "at c", "at d", "at die", "at vm.b", "E", "at f"]
+  page = (if order == :innermost_first { copy lines } else { lines.reversed() }).join("\n")
+  expect entries_of(format, page)
+      .filter(entry => entry.is_buried_origin)
+      .map(entry => entry.text.trim())
+    == ["at c"]
+}
+
 test "an error that lists no frames arose at the depth that it omits" {
   wrappers: List<Str> = ["E", "at a", "at b", "at c", "F", "at d", "at e", "at f", "2 more", "G"]
   order = each(Order.all)

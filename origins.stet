@@ -2,10 +2,15 @@
 
 // What a line or a frame says about that.
 pub type Role =
-  | frame
-  | raiser  // A frame that raises an error for its caller, as Go's `panic` does.
+  | frame(Call)
   | message
   | omission(Size)  // It stands for this many outermost frames, which the error's wrapper has too.
+
+pub data Call {
+  is_raiser: Bool,              // It raises an error for its caller, as Go's `panic` does.
+  blames_runtime_caller: Bool,  // It raises one for the next frame that isn't the runtime's.
+  is_runtime: Bool,
+}
 
 // Says of each entry whether it's such a frame. The roles run from the innermost frame outward.
 //
@@ -25,10 +30,21 @@ pub fn buried(roles: [Role]) -> List<Bool> {
         depth = count
         if inner is :message | :omission(_) { unlisted_depths.add(count) }
       }
-      :frame | :raiser => {
+      :frame(call) => {
         depth += 1
-        is_buried[at] = unlisted_depths.has(depth) or (role == :frame and inner == :raiser)
+        called_raiser = inner is :frame(callee) and callee.is_raiser
+        is_buried[at] = unlisted_depths.has(depth) or (called_raiser and not call.is_raiser)
       }
+    }
+  }
+
+  var is_blamed = false
+  for at, role in roles {
+    if role is :frame(call) {
+      if is_blamed and not call.is_runtime { is_buried[at] = true }
+      is_blamed = call.blames_runtime_caller or (is_blamed and call.is_runtime)
+    } else {
+      is_blamed = false
     }
   }
 
