@@ -209,3 +209,27 @@ test "a prefix matches a function as it's printed or with its escapes undone" {
   expect condense(dotted_package, go, ["main.", "acme.com/shop.v3"]).text.lines()
     == dotted_package.lines()[..5] + ["... 3 library frames"]
 }
+
+const cpp = Format(["at <function> in <file>:<line>"])
+
+const priced_order = """
+  boom
+  at shop::price(int) in /opt/vendor/shop/a.cc:5
+  at shop::total(shop::Order) in /opt/vendor/shop/a.cc:6
+  at shop::bill(shop::Order) in /opt/vendor/shop/a.cc:7
+  at shop::pay(shop::Order) in /opt/vendor/shop/a.cc:8
+  """
+
+test "a parameter of the user's type doesn't make a library folder above the project count" {
+  trace = each(priced_order, priced_order.replace("/vendor", ""))
+  condensed = condense(trace, cpp, ["shop::"], library_folders: ["vendor"])
+  expect condensed.text == trace and condensed.places.size == 4
+  expect condensed.group_key == "db1993732d64db42920d56500feab505"
+}
+
+test "a parameter of the user's type doesn't make a library's frame theirs" {
+  trace = priced_order.replace("at shop::", "at lib::").replace("lib::price", "shop::price")
+  condensed = condense(trace, cpp, ["shop::"])
+  expect condensed.text.lines() == trace.lines()[..2] + ["... 3 library frames"]
+  expect places_in(condensed) == ["shop::price(int) a.cc"]
+}
