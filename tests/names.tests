@@ -114,6 +114,52 @@ test "a Go frame is the user's just if it's in their module, and not in its libr
   expect is_own(vendored, condenser.go, [module, "{module}/vendor/{inner}"], names)
 }
 
+const parameter_types: [Str] = [
+  "int",
+  "shop::Order",
+  "shop::Order const&",
+  "shop::Ratio<1/2>",
+  "void (*)(shop::Order)",
+  "void (shop::Order::*)() const",
+  "std::function<void (shop::Order)>",
+  "(anonymous namespace)::Key",
+  "(lambda at /opt/vendor/shop/a.cc:5:3)",
+  "acme.com/shop/vendor/orm.Row",
+]
+
+type ParameterType = Int where 0 <= it < parameter_types.size
+type Parameters = List<ParameterType> where it.size <= 4
+
+// The second is how Valgrind prints a frame, and the third how gdb does. They both end the function
+// at a " (" among its types.
+const frames_with_parameters: [(Format, Str)] = [
+  (Format(["at <function> in <file>:<line>"]), "at NAME(TYPES) in PATH:1"),
+  (Format(["by <function> (<file>:<line>)"]), "by NAME(TYPES) const (PATH:1)"),
+  (Format(["in <function> (<text>) at <file>:<line>"]), "in NAME(TYPES) (a=1) at PATH:1"),
+  (Format(["<file>:<line> <function> takes <detail>"]), "PATH:1 NAME takes f(TYPES)"),
+]
+
+test "a frame's owner doesn't depend on the types of its function's parameters" (
+  parameters: Parameters,
+) {
+  (format, shape) = each(frames_with_parameters)
+  (name, path, is_users) = each(
+    ("shop::f", "/opt/vendor/shop/a.cc", true),
+    ("shop::Cart<TYPES>::operator()", "/opt/vendor/shop/a.cc", true),
+    ("acme.com/shop.F", "/opt/vendor/shop/a.go", true),
+    ("lib::f", "/srv/app (old)/a.cc", true),
+    ("lib::f", "cart.cc", true),
+    ("shop::f", "/srv/app (old)/vendor/a.cc", false),
+    ("lib::f", "/usr/include/lib.h", false),
+    ("lib::Call<void (shop::Order, TYPES)>::operator()", "lib.h", false),
+  )
+
+  types = parameters.map(index => parameter_types[index]).join(", ")
+  frame = shape.replace("NAME", name).replace("TYPES", types).replace("PATH", path)
+  own: List<Str> = ["shop::", "acme.com/shop", "/srv/app (old)/", "cart."]
+  expect is_own(frame, format, own, ["vendor"]) == is_users
+}
+
 test "a Java frame's owner and signature don't depend on where its class was loaded" (
   loader: OddText,
   address: u32,
