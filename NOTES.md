@@ -56,6 +56,9 @@
 - A file that the project keeps in a library folder, at any depth, is a dependency's. Its frames are
   library frames, for folding and for the key, even if a prefix matches their function too. An eval
   belongs to the file that called it.
+- In a function or a detail, parentheses hold parameters unless what's in them starts with a
+  separator or ends in a line number, or they follow a space and hold a path or are left open. If a
+  pattern ends the function inside a bracket, the parameters that it leaves in the file don't count.
 - A folder that a prefix ends in, or ends partway through, is the project's own. A folder that the
   path leaves again by `..` doesn't hold the file.
 - Like a prefix, a library folder's name matches a path as it's printed or with its escapes undone,

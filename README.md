@@ -72,6 +72,11 @@ since that's how an ES module's URL spells it.
 A function matches as it's printed or with its escapes undone, so `acme.com/shop.v2` matches Go's
 `acme.com/shop%2ev2.Pay`. Its place keeps the function as it's printed.
 
+The types of a function's parameters don't decide whose frame it is, so with the prefix `shop::`,
+`lib::f(shop::Order)` is a library's. Two things can still get a type taken for a path: a `/` in its
+first name right after ` (`, and a pattern that reads the function's name as part of the file. So
+for `void f(int) /a.cc:1`, write `<function> /<file>:<line>`, and not `<function> <file>:<line>`.
+
 | Format | A typical prefix | Leave out of the prefix |
 |-|-|-|
 | `condenser.java` | `com.acme.` | A loader or a module, such as `app//` |
@@ -142,6 +147,9 @@ changed, and only Node's errors below have new signatures.
 - In `node`, a message's line ends at the colon after a type, as in `TypeError:` or
   `[cause]: AggregateError [ECONNREFUSED]:`. It now names that type, so **the signature can be new
   too.**
+- A prefix matches the type of a function's parameter, as `shop::` does in `lib::f(shop::Order)`, or
+  that type's package has a library folder's name. The frame used to be taken for yours, or with
+  library folders for a dependency's.
 
 ## Describing another format
 ```stet
@@ -245,9 +253,9 @@ proved.stet. promises.stet and group_rules.stet define their terms.
   runtimes, also renumbered, and on generated ones in each format, whose short text and signature
   have to match exactly. Generated messages that resemble frames are put above real traces, and a
   Node error has to keep its type under generated wordings.
-- **Which frames are yours.** The claims define that just as the code does. tests/names.tests checks
-  it on generated names, folders, Go modules and class loaders. Windows paths haven't been tried on
-  Node.
+- **Which frames are yours.** The claims define that just as the code does, and take its answer for
+  where the parameters end. tests/names.tests checks it on generated names, folders, Go modules,
+  parameters and class loaders. Windows paths haven't been tried on Node.
 - **Which frames are a dependency's.** The claims take the code's answer for that. project.tests has
   examples of each rule, and tests/names.tests generates Node's names and folders. Generated crashes
   in each format have to fold and group as if their dependencies were outside the project, also

@@ -8,35 +8,6 @@ library folders always gave the right places. A million frames, hundreds of thou
 lines of several megabytes caused no panic or stall.
 
 ### Bugs, worst first
-Bugs 1 and 3 use `Format(["at <function> in <file>:<line>"])`. Both also show on a real
-AddressSanitizer trace of a C++ program.
-
-1. **A library folder above the project hides the user's own frames.** Own `shop::`, and the name
-   `vendor`:
-   ```
-   boom
-   at shop::price(int) in /opt/vendor/shop/a.cc:5
-   at shop::total(shop::Order) in /opt/vendor/shop/a.cc:6
-   at shop::bill(shop::Order) in /opt/vendor/shop/a.cc:7
-   at shop::pay(shop::Order) in /opt/vendor/shop/a.cc:8
-   ```
-   It should be shown whole, with four places and the key that it has in `/opt/shop/`. The frames
-   are the user's only by their function, so README.md and NOTES.md say that a name in the path
-   isn't enough. Instead the last three become `... 3 library frames`, only `shop::price(int)` has a
-   place, and the key differs. That breaks rules 3 and 7.
-3. **A library's frame counts as the user's if its first parameter has one of their types.** Own
-   `shop::`, and no names:
-   ```
-   boom
-   at shop::price(int) in /srv/shop/a.cc:5
-   at lib::a(shop::Order) in /usr/include/lib.h:6
-   at lib::b(shop::Order) in /usr/include/lib.h:7
-   at lib::c(shop::Order) in /usr/include/lib.h:8
-   ```
-   The last three should be folded and have no places, since no function or file of theirs starts
-   with the prefix. README.md looks after a `(` only for Node's paths. Instead they're all shown and
-   all have places, so renaming `lib::b` changes the key, against rule 7. With `(const shop::Order)`
-   they're folded. In the real trace, this happened to all four frames of `std::function`.
 4. **A library folder is ignored when a frame's `<detail>` mentions its file.**
    `Format(["<file>:<line>: in <detail>"])`, own `/srv/shop/`, and the name `vendor`. This is how
    Lua prints a function that has no name:
@@ -62,7 +33,7 @@ AddressSanitizer trace of a C++ program.
    library's, since NOTES.md says "anywhere in their path". It stays the user's: it has a place, and
    three in a row aren't folded. The same goes for `(a)/1) b` in place of `a(b`.
 
-Mending any of these changes some keys that users may have stored, which rule 8 forbids. Bugs 1, 4
+Mending any of these changes some keys that users may have stored, which rule 8 forbids. Bugs 4
 and 6 affect only those who name library folders.
 
 ### For the owner to decide

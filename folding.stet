@@ -4,6 +4,7 @@
 part proofs/folding
 
 import ./layout { Entry, Site }
+import ./parameters { without_parameters }
 import ./project { Project, function_has_prefix }
 import ./promises {
   is_in_shared_tail, is_true, next_frame, next_message, repeats, shows_library_run,
@@ -39,17 +40,21 @@ pub fn Rules.is_own(self, entry: Entry) -> Bool {
 }
 
 fn has_prefix(site: Site, own: [Str]) -> Bool {
-  own.any(prefix => function_has_prefix(site.function, prefix) or site.file.starts_with(prefix))
-    or holds_own_path(site, own)
+  own.any(prefix => function_has_prefix(site.function, prefix)) or holds_own_path(site, own)
 }
 
 // Node prints `name (path)`, and either may have a " (" of its own, so the two can be parted at the
 // wrong one. Reading them otherwise would change signatures that users store. An eval's origin is
 // in the detail, and an ES module's path is a URL, with escapes.
 fn holds_own_path(site: Site, own: [Str]) -> Bool {
-  Site { function, file, detail, .. } = site
-  if not (function.has('(') or file.has('(') or detail.has('(') or file.has('%')) { return false }
+  if not (site.function.has('(')
+      or site.file.has('(')
+      or site.detail.has('(')
+      or site.file.has('%')) {
+    return own.any(prefix => site.file.starts_with(prefix))
+  }
 
+  Site { function, file, detail, .. } = without_parameters(site)
   place = "{function} ({file}\n{detail}"
   opens_with_any(place, own) or opens_with_any(place.percent_decode_lenient(), own)
 }

@@ -1,11 +1,10 @@
 // Tells the user's own files from the dependencies that their project keeps among them.
 
 import ./layout { Site }
+import ./parameters { separators, without_parameters }
 
 // `library_folders` are the names of the folders that hold dependencies.
 pub data Project { prefixes: [Str], library_folders: [Str] }
-
-const separators = ascii_set(`/\`)
 
 // Go escapes some bytes in a package's path, such as the dot in `shop.v2`.
 pub fn function_has_prefix(function: Str, prefix: Str) -> Bool {
@@ -21,7 +20,7 @@ pub fn Project.is_dependency(self, site: Site) -> Bool {
 
   // A folder above the project mustn't count, or moving the project could change its group keys. So
   // only what follows a prefix is looked at, and the longest one decides.
-  place = printed_place(site)
+  place = printed_place(without_parameters(site))
   var is_inside = false
   for prefix in @prefixes {
     rest = path_after(prefix, place) else continue
@@ -37,12 +36,15 @@ spec fn can_name_folder(name: Str) -> Bool {
   name.size > 0 and every byte in name.bytes { byte != '/' and byte != '\\' }
 }
 
+// The types that follow a function's name may have packages of their own.
+const name_ends = ascii_set("(<")
+
 // A function's prefix doesn't say where the project's folder begins. But Go names a package for its
 // folders, so those that are both in the path and in the package, after the prefix, are inside it.
 fn Project.is_in_library_package(self, site: Site) -> Bool {
   claim if result { @library_folders.any(name => can_name_folder(name)) }
 
-  (parent, last) = site.function.cut_last('/')
+  (parent, last) = site.function.cut_in(name_ends).0.cut_last('/')
   package = "{parent}/{(last else return false).cut('.').0}/"
   in_path = folders_in(site.file, "")
   var is_inside = false

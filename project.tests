@@ -233,3 +233,20 @@ test "a parameter of the user's type doesn't make a library's frame theirs" {
   expect condensed.text.lines() == trace.lines()[..2] + ["... 3 library frames"]
   expect places_in(condensed) == ["shop::price(int) a.cc"]
 }
+
+test "a path in parentheses is still the user's in a format of their own" {
+  (source, frame, prefix) = each(
+    ("at <function> (<file>:<line>)", "at adds (twice) (/srv/a.js:1)", "/srv/"),
+    ("at <function> (<file>:<line>)", "at adds (twice) (cart.js:1)", "cart"),
+    ("at <function> (<file>:<line>)", "at a < b (app (old)/a.js:1)", "app (old)/"),
+    ("at <function> (<file>:<line>)", "at f (1) intro/a.js:1)", "1) intro/"),
+    ("at <function>", "at a.B.c(Shop.java:3)", "Shop."),
+    ("at <function>", "at f(int) (bin/shop+0x1d)", "bin/"),
+    ("at <function> <detail>", "at f with(/srv/shop+0x1d)", "/srv/"),
+  )
+
+  trace = "{frame}\n{frame}"
+  format = Format([source])
+  expect condense(trace, format, [prefix], 1).text == trace
+  expect condense(trace, format, ["other"], 1).text != trace
+}

@@ -1,10 +1,11 @@
 // What the reasons for a fold mean, and what has to be folded, in terms for claims. Nothing here is
-// built. Of the code that it judges, it calls only `is_dependency`.
+// built. Of the code that it judges, it calls only `is_dependency` and `without_parameters`.
 //
 // The entries run from the innermost frame outward. A run is frames with no message between them.
 
 import ./folding { Fate, Reason }
 import ./layout { Entry, Site }
+import ./parameters { without_parameters }
 import ./project { Project }
 
 pub spec fn is_own(entry: Entry, own: Project) -> Bool {
@@ -13,8 +14,7 @@ pub spec fn is_own(entry: Entry, own: Project) -> Bool {
 }
 
 spec fn has_prefix(site: Site, own: [Str]) -> Bool {
-  own.any(prefix => names_function(prefix, site.function) or site.file.starts_with(prefix))
-    or holds_own_path(site, own)
+  own.any(prefix => names_function(prefix, site.function)) or holds_own_path(site, own)
 }
 
 spec fn names_function(prefix: Str, function: Str) -> Bool {
@@ -23,9 +23,13 @@ spec fn names_function(prefix: Str, function: Str) -> Bool {
 }
 
 spec fn holds_own_path(site: Site, own: [Str]) -> Bool {
-  place = site.function.bytes + " (" + site.file.bytes + "\n" + site.detail.bytes
-  (site.function.has('(') or site.file.has('(') or site.detail.has('(') or site.file.has('%'))
-    and (has_path(place, own) or has_path(place.percent_decoded_leniently(false), own))
+  Site { function, file, detail, .. } = without_parameters(site)
+  place = function.bytes + " (" + file.bytes + "\n" + detail.bytes
+  if site.function.has('(') or site.file.has('(') or site.detail.has('(') or site.file.has('%') {
+    has_path(place, own) or has_path(place.percent_decoded_leniently(false), own)
+  } else {
+    own.any(prefix => site.file.starts_with(prefix))
+  }
 }
 
 spec fn has_path(place: [u8], own: [Str]) -> Bool {

@@ -60,6 +60,8 @@ fn main() {
   check_dependencies("dependencies", installed.join(""))
   check_dependencies("a deep path", "at /my shop/{"a/".repeat(frames)}vendor/a.js:1:1")
   check_dependencies("many starts", "at f {"(/my%20shop/) ".repeat(frames)}(/my shop/lib/a.js:1:1)")
+  check_dependencies("many parameters", "at f{"(my/a)".repeat(frames)} (/my shop/lib/a.js:1:1)")
+  check_dependencies("a cut function", "at f(a{" (a)".repeat(frames)}) (/my shop/lib/a.js:1:1)")
   check_dependencies(
     "a deep package",
     "at my/{"vendor/".repeat(frames)}lib.f ({"/a".repeat(frames)}/lib/a.js:1:1)",
