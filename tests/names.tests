@@ -211,6 +211,30 @@ test "frames that differ anywhere in the code that they name aren't repeats, and
   expect condense(changed[0].repeat(3), format, [""]).pieces.size == 2
 }
 
+const detail_texts: [Str] = ["", " a", " b", " a b"]
+
+type DetailText = Int where 0 <= it < detail_texts.size
+
+// What two frames have on one of their lines.
+data Details { one: DetailText, other: DetailText }
+
+type DetailLines = List<Details> where it.size <= 4
+
+// The number and the margin differ from frame to frame, and are ignored.
+fn frame_with(details: [DetailText], number: Int) -> Text {
+  margin = " ".repeat(number)
+  "at f\n" + details.map(detail => "{margin}#{number}{detail_texts[detail]}\n").join("")
+}
+
+test "frames are repeats just if their details are the same on every line" (lines: DetailLines) {
+  format = Format(["at <function>" + "\n#<number>[ <detail>]".repeat(lines.size)])
+  one = lines.map(line => line.one)
+  other = each(lines.map(line => line.other), one.reversed(), one)
+  trace = frame_with(one, 1) + frame_with(other, 2) + frame_with(other, 3)
+  expect condense(trace, format, ["f"]).pieces.map(piece => piece.frame_count())
+    == if one == other { [1, 2] } else { [1, 1, 1] }
+}
+
 // The frame has # for its folder, which ends in a separator.
 fn check_move(frame: Str, format: Format, folder: Str, printed_folder: Str) {
   before = condense(frame.replace("#", "/srv/shop/"), format, ["/srv/shop/"])
