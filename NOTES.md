@@ -24,8 +24,8 @@
 8. A group key stays the same from one release to the next, apart from the traces that README.md
    lists under "If you store keys".
 9. With no library folders named, every result is as it was before there were any, apart from those
-   traces and the origins that are found past Go's runtime. Calls that users have written keep
-   working, and no trace's number of frames changes.
+   traces, the origins that are found past Go's runtime, and frames that a detail on an earlier line
+   tells apart. Calls that users have written keep working, and no trace's number of frames changes.
 10. The names of library folders never change the signature or the number of frames.
 
 ## Other rules
@@ -34,6 +34,7 @@
 - Of a shared tail, the wrapping error's copy is folded, and the cause keeps its own.
 - Two frames repeat each other if their function, file, line and column are the same, and so is the
   Java lambda or the origin of the Node eval. Arguments, offsets and class loaders may differ.
+- Details are compared line by line. Only a frame's last one is searched for a path.
 - Any line that isn't a frame, even a blank one, ends a run of frames. Each run keeps its innermost
   frame, and no fold crosses such a line. After a runtime's own `...5 frames elided...`, "the trace
   above" or "below" can be another part of the same error.

@@ -168,7 +168,7 @@ patterns narrow: a line of a message that matches one counts as a frame, unless 
 |-|-|
 | `<function>`, `<file>` | As little text as lets the rest match, but some. A frame's pattern needs one of these. |
 | `<line>`, `<column>` | Digits. They tell frames apart, but stay out of the signature. |
-| `<detail>` | Any text or none. It tells frames apart, but stays out of the signature. Two in a line also take in what's between them. |
+| `<detail>` | Any text or none. It tells frames apart, on any of their lines, but stays out of the signature. Two in a line also take in what's between them. |
 | `<text>` | Any text or none, which is ignored. |
 | `<longest_text>` | The same, but as much as lets the rest match, as in `[<longest_text>/]<function>`. |
 | `<number>` | Digits that are ignored, such as a frame's position. |
@@ -219,7 +219,7 @@ Those are only tested, and REVIEWS.md has cases where the first two are wrong. G
 - **Every message is shown,** and so is the frame where each error arose: the innermost of each run
   of frames, and any that was found by `raisers`, `fatals` or `omissions`. Finding those is only
   tested. A run is frames with no message between them.
-- **A frame of yours is hidden only** if one with the same function, file, line, column and detail
+- **A frame of yours is hidden only** if one with the same function, file, line, column and details
   is shown.
 - **Each fold's `reason` is true.** A library fold has no frame of yours. Each frame of a cycle
   repeats the one that many frames further in, and each of a recursion repeats some frame further

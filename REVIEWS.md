@@ -94,14 +94,9 @@ The numbers go on from the review above.
     `java.lang.Error` the frame `at a.Rule/0x00007f4fec000400.a(Rule.java:2)`. Its function should
     be `a.Rule.a`. It's `a.Rule`, so a crash in `.b` has the same signature and key, though both
     depend on the functions. I saw it in real traces under `-XX:+ShowHiddenFrames`.
-12. **The user's frames are hidden as repeats if `<detail>` is on two lines of a pattern.**
-    `Format(["<function> <detail>\n<file>:<line> <detail>"])`, own `f`, and the lines `boom`,
-    `f int`, `x.c:1 app`, `f long`, `x.c:1 app`, `f char` and `x.c:1 app`. It should be shown whole
-    (rule 3), since README.md says that `<detail>` tells frames apart, and only warns that "any
-    other hole" loses a text. Instead the last two become `... 2 frames repeating the 1 above`.
 
-Mending 12 needn't change a signature or a key. Mending 9 changes some signatures, and 10
-and 11 some of both, which NOTES.md forbids.
+Mending 9 changes some signatures, and 10 and 11 some of both signatures and keys, which NOTES.md
+forbids.
 
 ### For the owner to decide
 These follow the rules as they're written, but could hurt a user.

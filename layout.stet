@@ -25,7 +25,18 @@ pub type Format {
 type LinesPattern { lines: List<Pattern> } where lines.size >= 1
 
 // Two frames repeat each other if their sites are equal.
-pub data Site { function: Str, file: Str, line: Str, column: Str, detail: Str }
+pub data Site {
+  function: Str,
+  file: Str,
+  line: Str,
+  column: Str,
+
+  // The last detail. A path is looked for in this one alone, or keys that users store would change.
+  detail: Str,
+
+  // Each detail that isn't empty, and which of the frame's lines it's on.
+  details: List<(Size, Str)> = [],
+}
 
 // A frame, which has a site, or one line of anything else, which is called a message. The text has
 // its line ends. A message has an `error` if it names a type of error. A buried origin is a
@@ -219,16 +230,18 @@ fn LinesPattern.read(self, trace: Str, start: Size) -> (Site, Size)? {
   claim if result is some(found) { start < found.1 <= trace.size }
   claim if result is some(found) { is_line_end(trace, found.1) }
 
-  var fields = Fields {}, end = start
-  for line_pattern in @lines {
+  var fields = Fields {}, detail: Str = "", details = List<(Size, Str)>(), end = start
+  for index, line_pattern in @lines {
     if end == trace.size { return none }
     line_start = end
     end = line_end(trace, line_start)
     fields = try line_pattern.read(content_of(trace[line_start..end]), fields)
+    detail = fields.detail.take() else continue
+    if not detail.is_empty() { details.push((index, detail)) }
   }
 
-  Fields { function, file, line, column, detail, .. } = fields
-  (Site { function, file, line, column, detail }, end)
+  Fields { function, file, line, column, .. } = fields
+  (Site { function, file, line, column, detail, details }, end)
 }
 
 // Where the line that begins at `start` ends, after its line break if it has one.

@@ -3,13 +3,14 @@
 // A name in angle brackets is a hole, square brackets hold an optional part, and a backslash makes
 // the next character stand for itself.
 
-// What the holes of a pattern matched. A field is empty if no hole filled it.
+// What the holes of a pattern matched. A field is empty if no hole filled it, but a detail, which
+// may be filled with no text, is none.
 pub data Fields {
   function: Str = "",
   file: Str = "",
   line: Str = "",
   column: Str = "",
-  detail: Str = "",
+  detail: Str? = none,
   error: Str = "",
   count: Str = "",
 }

@@ -250,3 +250,16 @@ test "a path in parentheses is still the user's in a format of their own" {
   expect condense(trace, format, [prefix], 1).text == trace
   expect condense(trace, format, ["other"], 1).text != trace
 }
+
+test "only a frame's last detail is searched for a path" {
+  format = Format(["<function> <detail>\n<file>:<line>[ from<detail>]"])
+  (frame, is_own) = each(
+    ("f (/lib/a)\na:1 from (/srv/a)", true),
+    ("f (/srv/a)\na:1", true),
+    ("f (/srv/a)\na:1 from (/lib/a)", false),
+    ("f (/srv/a)\na:1 from", false),
+  )
+
+  trace = "{frame}\n{frame}"
+  expect (condense(trace, format, ["/srv/"], 1).text == trace) == is_own
+}
