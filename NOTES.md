@@ -1,15 +1,7 @@
 # Notes
 
 ## Open questions
-- **Does a library folder count if it's part of a prefix?** I took it that it doesn't. The project
-  doesn't keep such a folder, and rule 7 would break when it moves to `/usr/lib/node_modules/shop/`.
-  Where several prefixes match a path, the longest decides, so `/srv/shop/node_modules/@acme/`
-  beside `/srv/shop/` keeps those packages the user's.
-- **What if a frame is the user's only by its function,** as with `main.`? Nothing then says where
-  the project's folder begins, so by rule 7 a name in its path isn't enough. The folder has to be in
-  the function's package too, past the prefix, as in Go's `acme.com/shop/vendor/orm.Get`. With a
-  prefix for the project's folder as well, the path alone decides. Without one, a package that's
-  named for a library folder but isn't kept in one becomes a dependency if it's moved below one.
+None.
 
 ## Rules that must always hold
 1. The frames shown and the folded counts add up to the number of frames that I passed in.
@@ -20,7 +12,9 @@
 6. No text that I pass in makes it panic or run forever.
 7. Once a frame of mine counts, the group key stays the same when line numbers change, when my code
    moves to another folder and my prefixes with it, and when library frames are renamed or more are
-   put beside them.
+   put beside them. There's one limit on moving a project. If a frame is mine only by its function,
+   and its package is named for a library folder but isn't kept in one, it becomes a dependency's
+   when the project moves below such a folder. A prefix for my project's folder prevents that.
 8. A group key stays the same from one release to the next, apart from the traces that README.md
    lists under "If you store keys".
 9. With no library folders named, every result is as it was before there were any, apart from those
@@ -62,6 +56,8 @@
   pattern ends the function inside a bracket, the parameters that it leaves in the file don't count.
 - A folder that a prefix ends in, or ends partway through, is the project's own. A folder that the
   path leaves again by `..` doesn't hold the file.
+- If a frame is the user's only by its function, a library folder has to be in its path, and in its
+  package past the prefix. If a prefix matches its path too, the path alone decides.
 - Like a prefix, a library folder's name matches a path as it's printed or with its escapes undone,
   whether or not it's a URL. An escaped `/` or `\` doesn't separate folders.
 - A heading may have a margin, as every other line may. So a stack that's quoted in a panic's

@@ -133,6 +133,10 @@ and `places`. If no frame counts, there's no key, and both are empty.
 These rules are guesses, and have limits:
 - The key depends on your prefixes and library folders, so changing which frames are yours can
   change it.
+- Moving a project can change the key if a frame is yours only by its function, and its package is
+  named for a library folder but isn't kept in one. With the name `vendor`, `acme.com/shop/vendor.G`
+  in `shop/suppliers/` becomes a dependency's when the project moves to `/srv/vendor/`. Giving your
+  project's folder as a prefix prevents that.
 - A cycle that isn't listed twice can still split a group, as in Node, which lists ten frames.
 - In `node`, a line that ends at the colon, as when a message is empty or begins with a line break,
   names a type only if the name ends in `Error` or `Exception`. So a log's `Stack:` names none, and

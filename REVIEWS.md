@@ -42,7 +42,7 @@ These follow the rules as they're written, but could hurt a user.
   `vendor`, `acme.com/orm.Get` in `/srv/shop/vendor/acme.com/orm/` stays the user's. So does a
   dependency's closure that Go inlines as `main.main.Wrap.func2`. Go's modules don't put `vendor` in
   a package's name, as README.md's example does. Adding `/srv/shop/` as a prefix mends both.
-- **A move can change a Go key,** as NOTES.md's second question says. With own `acme.com/shop` and
+- **A move can change a Go key,** a limit that NOTES.md's rule 7 gives. With own `acme.com/shop` and
   the name `vendor`, `acme.com/shop/vendor.G` in `shop/suppliers/` loses its place when the project
   moves from `/srv/` to `/srv/vendor/`.
 - **One prefix can switch a name off.** With own `/srv/shop/` and `/srv/shop/node`, meant for a

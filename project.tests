@@ -263,3 +263,11 @@ test "only a frame's last detail is searched for a path" {
   trace = "{frame}\n{frame}"
   expect (condense(trace, format, ["/srv/"], 1).text == trace) == is_own
 }
+
+test "a package that's only named for a library folder needs the project's folder to survive a move" {
+  frame = "acme.com/shop/vendor.G()\n\t#/shop/suppliers/a.go:1"
+  moved = frame.replace("#", "/srv/vendor")
+  expect not is_folded(frame.replace("#", "/srv"), go, ["acme.com/shop"])
+  expect is_folded(moved, go, ["acme.com/shop"])
+  expect not is_folded(moved, go, ["acme.com/shop", "/srv/vendor/shop/"])
+}
