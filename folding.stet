@@ -40,6 +40,8 @@ pub fn Rules.is_own(self, entry: Entry) -> Bool {
 }
 
 fn has_prefix(site: Site, own: [Str]) -> Bool {
+  claim result == promises.has_prefix(site, own)
+
   own.any(prefix => function_has_prefix(site.function, prefix)) or holds_own_path(site, own)
 }
 

@@ -13,7 +13,8 @@ pub spec fn is_own(entry: Entry, own: Project) -> Bool {
   has_prefix(site, own.prefixes) and (own.library_folders.is_empty() or not own.is_dependency(site))
 }
 
-spec fn has_prefix(site: Site, own: [Str]) -> Bool {
+pub spec fn has_prefix(site: Site, own: [Str]) -> Bool {
+  opaque
   own.any(prefix => names_function(prefix, site.function)) or holds_own_path(site, own)
 }
 
