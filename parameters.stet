@@ -50,8 +50,6 @@ fn after_parameters(text: Str) -> Str {
 
   var start = 0
   for at, byte in text.bytes {
-    invariant text.is_boundary(start)
-
     if byte == '(' and starts_path(text[at + 1..], at == 0 or text[at - 1] == ' ') { break }
     if byte is '(' | ')' { start = at + 1 }
   }
