@@ -35,8 +35,8 @@ None.
 - A Java error that's printed as only `... 4 more` arose four frames from the outer end of its
   wrapper, so that frame is shown in every earlier run, counting the frames that each one omits.
 - Go's helpers for `panic` are `runtime.gopanic`, `runtime.sigpanic` and the functions that start
-  with `runtime.panic` or `runtime.goPanic`. `panic` itself has no prefix of the runtime's, so it can
-  be the next frame outside the runtime, and is then shown.
+  with `runtime.panic` or `runtime.goPanic`. `panic` itself has no prefix of the runtime's, so it
+  can be the next frame outside the runtime, and is then shown.
 - A run's cause is the next run: the one below if the innermost frame comes first, and otherwise the
   one above. Words such as "Caused by" aren't needed, so threads in a dump share tails too.
 - A shared tail is folded first, then recursion, and then library frames. The first two need at
@@ -71,8 +71,8 @@ None.
   `at config.yaml:3:5`, a stack that's quoted in a message, and Go's `Dial()` before `host:80`. It
   can be folded, and if it ends the message, it's shown in place of the frame where the error arose.
 - The signature ignores the wording of messages, and how deep a recursion went.
-- For the signature, an error's type is on the first line of its message that names one. That
-  can be a log's `SEVERE: …`, or the source line that Node quotes, such as `price: a.b,`.
+- For the signature, an error's type is on the first line of its message that names one. That can be a
+  log's `SEVERE: …`, or the source line that Node quotes, such as `price: a.b,`.
 - The signature counts each function and file once for each error, library frames included. So names
   that a runtime makes up, such as `$Proxy42`, change it, and so does a stack overflow that strikes
   at another point of its cycle.

@@ -36,7 +36,7 @@ It takes each library folder as `--library-folder=NAME`, anywhere among the pref
 
 ## What you get
 `condense(trace, format, own, min_library_run = 3, library_folders = [])` accepts any text. A
-million frames take one to three seconds, and 300 to 600 MB, depending on how many differ. Any other
+million frames take one to three seconds, and 350 to 600 MB, depending on how many differ. Any other
 line takes nearly as much memory as a frame, even a blank one.
 
 | Field | What it holds |
@@ -73,9 +73,13 @@ A function matches as it's printed or with its escapes undone, so `acme.com/shop
 `acme.com/shop%2ev2.Pay`. Its place keeps the function as it's printed.
 
 The types of a function's parameters don't decide whose frame it is, so with the prefix `shop::`,
-`lib::f(shop::Order)` is a library's. Two things can still get a type taken for a path: a `/` in its
-first name right after ` (`, and a pattern that reads the function's name as part of the file. So
-for `void f(int) /a.cc:1`, write `<function> /<file>:<line>`, and not `<function> <file>:<line>`.
+`lib::f(shop::Order)` is a library's. So is `void shop::f(shop::Order)`, which starts with its
+return type, unless you give its folder as a prefix too. Telling a type from a path has limits:
+- A type is taken for a path if it comes right after ` (` and its first name has a `/`.
+- A pattern mustn't read the function's name as part of the file. For `void f(int) /a.cc:1`, write
+  `<function> /<file>:<line>`, and not `<function> <file>:<line>`.
+- A relative path with parentheses in its first folder can be taken for parameters, if the
+  function's name leaves a `(` or a `<` open, or is Node's `async` or `new`.
 
 | Format | A typical prefix | Leave out of the prefix |
 |-|-|-|
@@ -153,7 +157,8 @@ changed, and only Node's errors below have new signatures.
   too.**
 - A prefix matches the type of a function's parameter, as `shop::` does in `lib::f(shop::Order)`, or
   that type's package has a library folder's name. The frame used to be taken for yours, or with
-  library folders for a dependency's.
+  library folders for a dependency's. The same goes for a relative path that's now taken for
+  parameters, as "Your own code" says.
 
 ## Describing another format
 ```stet
