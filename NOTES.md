@@ -71,8 +71,8 @@ None.
   `at config.yaml:3:5`, a stack that's quoted in a message, and Go's `Dial()` before `host:80`. It
   can be folded, and if it ends the message, it's shown in place of the frame where the error arose.
 - The signature ignores the wording of messages, and how deep a recursion went.
-- For the signature, an error's type is on the first line of its message that names one. That can be a
-  log's `SEVERE: …`, or the source line that Node quotes, such as `price: a.b,`.
+- For the signature, an error's type is on the first line of its message that names one. That can be
+  a log's `SEVERE: …`, or the source line that Node quotes, such as `price: a.b,`.
 - The signature counts each function and file once for each error, library frames included. So names
   that a runtime makes up, such as `$Proxy42`, change it, and so does a stack overflow that strikes
   at another point of its cycle.

@@ -33,8 +33,8 @@ lines of several megabytes caused no panic or stall.
    library's, since NOTES.md says "anywhere in their path". It stays the user's: it has a place, and
    three in a row aren't folded. The same goes for `(a)/1) b` in place of `a(b`.
 
-Mending any of these changes some keys that users may have stored, which rule 8 forbids. Bugs 4 and 6
-affect only those who name library folders.
+Mending any of these changes some keys that users may have stored, which rule 8 forbids. Bugs 4 and
+6 affect only those who name library folders.
 
 ### For the owner to decide
 These follow the rules as they're written, but could hurt a user.
