@@ -15,12 +15,12 @@ None.
    put beside them. There's one limit on moving a project. If a frame is mine only by its function,
    and its package is named for a library folder but isn't kept in one, it becomes a dependency's
    when the project moves below such a folder. A prefix for my project's folder prevents that.
-8. A group key stays the same from one release to the next, apart from the traces that README.md
-   lists under "If you store keys".
-9. With no library folders named, every result is as it was before there were any, apart from those
-   traces, the origins that are found past Go's runtime, and frames that a detail on an earlier line
-   tells apart. Calls that users have written keep working, and no trace's number of frames changes.
-10. The names of library folders never change the signature or the number of frames.
+8. From one release to the next, calls that users have written keep working, and a trace keeps its
+   number of frames, its signature and its group key, apart from the changes that README.md lists
+   under "If you store keys". Otherwise a signature may change only to mend a misreading that put
+   something in it that's no function, file or type of error, such as a message, an address or part
+   of a class loader's name.
+9. The names of library folders never change the signature or the number of frames.
 
 ## Other rules
 - The original number of frames is the number that the trace lists. Lines such as `... 23 more` and
@@ -76,10 +76,6 @@ None.
 - The signature counts each function and file once for each error, library frames included. So names
   that a runtime makes up, such as `$Proxy42`, change it, and so does a stack overflow that strikes
   at another point of its cycle.
-- A signature stays the same from one release to the next, since users store them. It may change to
-  mend a misreading only where it held something that's no function, file or type of error, such as
-  a message, an address or part of a class loader's name. The one exception is the Node error that
-  README.md lists under "If you store keys".
 - In a Node frame such as `at adds (twice) (/srv/a.js:1:2)`, or a nested eval's, the end of the name
   is read as part of the file. That's kept for the signature's sake, and prefixes look past it.
   Its place is (`adds`, `a.js`). Where a folder's parentheses get part of it read as the function or
