@@ -40,6 +40,12 @@ test "a fold has the margin and the line end of what it hides" {
   expect condense("at a\nat b\nat c\nat d", downward, []).text == "at a\n... 3 library frames"
 }
 
+test "a fold has its first frame's margin and its last one's line end, and hides Node's brace" {
+  head = "Error\n  at f (/srv/a.js:1:1)\n"
+  library = "  at a (/l.js:1:1)\n    at b (/l.js:2:1)\n      at c (/l.js:3:1) \{\r\n"
+  expect condense("{head}{library}}", node, ["/srv/"]).text == "{head}  ... 3 library frames\r\n}"
+}
+
 test "the pieces say what each line is" {
   condensed = condense(trace_of("E a b c d"), downward, [])
   expect condensed.frame_count == 4
@@ -59,6 +65,28 @@ test "a cycle is shown once" {
   expect short("E my1 my1 my1 my1 my2") == "E my1 [3 frames repeating the 1 above] my2"
   expect short("E my1 a my1 a my1 my2") == "E my1 a [3 frames repeating the 2 above] my2"
   expect short("my2 my1 a my1 a E", upward) == "my2 [2 frames repeating the 2 below] my1 a E"
+}
+
+test "a cycle is folded in README.md's format for gdb" {
+  gdb = Format([
+    "#<number> [ ][0x<text> in ]<function> (<text>) at <file>:<line>",
+    "#<number> [ ][0x<text> in ]<function> (<text>) from <file>",
+  ])
+
+  lines: List<Str> = [
+    "Program received signal SIGSEGV",
+    "#0  0x00007f01 in strlen () from /lib/libc.so.6",
+    "#1  0x00004011 in walk (n=1) at /srv/shop/a.c:5",
+    "#2  0x00004011 in walk (n=2) at /srv/shop/a.c:5",
+    "#3  0x00004011 in walk (n=3) at /srv/shop/a.c:5",
+    "#4  main () at /srv/shop/a.c:9",
+  ]
+
+  condensed = condense(lines.join("\n"), gdb, ["/srv/shop/"])
+  expect condensed.frame_count == 5
+  expect condensed.text.lines() == lines[..3] + ["... 2 frames repeating the 1 above", lines[5]]
+  expect condensed.places
+    == [Place { function: "main", file: "a.c" }, Place { function: "walk", file: "a.c" }]
 }
 
 test "a cycle of any length is found" {
