@@ -265,7 +265,7 @@ proved.stet. promises.stet and group_rules.stet define their terms.
 - **Which frames are yours.** The claims define that just as the code does, and take its answer for
   where the parameters end. tests/names.tests checks it on generated names, folders, Go modules,
   parameters and class loaders. Windows paths haven't been tried on Node.
-- **Which frames are a dependency's.** The claims take the code's answer for that. project.tests has
+- **Which frames are a dependency's.** The claims take the code's answer for that. ownership.tests has
   examples of each rule, and tests/names.tests generates Node's names and folders. Generated crashes
   in each format have to fold and group as if their dependencies were outside the project, also
   after it moves into a folder with a library folder's name.

@@ -17,7 +17,7 @@ import ./layout
 import ./pattern
 import ./pieces
 import ./places
-import ./project { Project }
+import ./ownership { Project }
 import ./promises
 import ./signature
 
@@ -141,11 +141,11 @@ pub fn condense(
 
   entries = layout.entries_of(format, trace)
   outward = turned(entries, format.order)
-  rules = folding.Rules { own: Project { prefixes: own, library_folders }, min_library_run }
-  decided = folding.decide(outward, rules)
+  project = Project { prefixes: own, library_folders }
+  decided = folding.decide(outward, folding.Rules { own: project, min_library_run })
   fates = turned(decided, format.order)
   kept = pieces.gather(entries, fates, format.order)
-  group = grouping.group_of(entries, format.order, rules)
+  group = grouping.group_of(entries, format.order, project)
 
   // Without these two steps the search is too long for a user's `stet add` to repeat.
   prove every at in 0..entries.size {

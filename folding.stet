@@ -4,8 +4,7 @@
 part proofs/folding
 
 import ./layout { Entry, Site }
-import ./parameters { without_parameters }
-import ./project { Project, function_has_prefix }
+import ./ownership { Project }
 import ./promises {
   is_in_shared_tail, is_true, next_frame, next_message, repeats, shows_library_run,
   starts_foldable_tail,
@@ -31,40 +30,6 @@ pub type Fate = Reason?
 pub type RunLength = Int where it >= 1
 
 pub data Rules { own: Project, min_library_run: RunLength }
-
-pub fn Rules.is_own(self, entry: Entry) -> Bool {
-  claim result == promises.is_own(entry, @own)
-
-  site = entry.site else return false
-  has_prefix(site, @own.prefixes) and not @own.is_dependency(site)
-}
-
-fn has_prefix(site: Site, own: [Str]) -> Bool {
-  claim result == promises.has_prefix(site, own)
-
-  own.any(prefix => function_has_prefix(site.function, prefix)) or holds_own_path(site, own)
-}
-
-// Node prints `name (path)`, and either may have a " (" of its own, so the two can be parted at the
-// wrong one. Reading them otherwise would change signatures that users store. An eval's origin is
-// in the detail, and an ES module's path is a URL, with escapes.
-fn holds_own_path(site: Site, own: [Str]) -> Bool {
-  if not (site.function.has('(')
-      or site.file.has('(')
-      or site.detail.has('(')
-      or site.file.has('%')) {
-    return own.any(prefix => site.file.starts_with(prefix))
-  }
-
-  Site { function, file, detail, .. } = without_parameters(site)
-  place = "{function} ({file}\n{detail}"
-  opens_with_any(place, own) or opens_with_any(place.percent_decode_lenient(), own)
-}
-
-// Says whether one of the prefixes comes right after an opening parenthesis.
-fn opens_with_any(place: [u8], prefixes: [Str]) -> Bool {
-  prefixes.any(prefix => place.contains("({prefix}") or place.contains("(file://{prefix}"))
-}
 
 // A message, or the frame where an error arose.
 pub spec fn is_essential(entries: [Entry], at: Int) -> Bool {
@@ -209,7 +174,7 @@ fn hide_in_stack(stack: [Entry], rules: Rules, edit fates: [Fate]) {
   firsts = first_positions(stack)
 
   // These frames aren't folded as library code. The first one is where the error arose.
-  var stays = stack.map(entry => entry.is_buried_origin or rules.is_own(entry))
+  var stays = stack.map(entry => entry.is_buried_origin or rules.own.owns(entry))
   stays[0] = true
 
   var start = 1
@@ -232,7 +197,7 @@ fn hide_in_stack(stack: [Entry], rules: Rules, edit fates: [Fate]) {
     var end = start
     while end < stack.size and firsts[end] < end { end += 1 }
 
-    if stack[start..end].any(entry => rules.is_own(entry)) {
+    if stack[start..end].any(entry => rules.own.owns(entry)) {
       hide_repeats(firsts, start, end, edit fates)
     } else if is_deep(firsts[start..end], deep_library_visits) {
       hide_repeats(firsts, start, end, edit fates)

@@ -5,7 +5,7 @@
 
 import ./layout { Entry, Order }
 import ./places { Place, place_of }
-import ./project { Project }
+import ./ownership { Project }
 import ./promises { is_own }
 
 // The entry comes before the second heading.

@@ -7,11 +7,11 @@ part proofs/grouping
 
 import codec
 import sha256 { Sha256 }
-import ./folding { Rules }
 import ./group_rules {
   comes_up, comes_up_twice, has_type, is_kept_place, names_error, names_lowercase,
 }
 import ./layout { Entry, Order, is_named_as_error }
+import ./ownership { Project }
 import ./places { Place, place_of }
 import ./promises
 
@@ -19,7 +19,7 @@ const key_bytes = 16
 
 pub data Group { key: Text?, types: List<Text>, places: List<Place> }
 
-pub fn group_of(entries: [Entry], order: Order, rules: Rules) -> Group {
+pub fn group_of(entries: [Entry], order: Order, project: Project) -> Group {
   spec counted = crashed_thread(entries)
   claim (result.key is none) == counted.all(entry => entry.site is none)
   claim if result.key is some(key) {
@@ -37,14 +37,14 @@ pub fn group_of(entries: [Entry], order: Order, rules: Rules) -> Group {
 
   claim result.places.strictly_sorted((a, b) => a < b)
   claim every place: Place {
-    result.places.has(place) == is_kept_place(counted, rules.own, place)
+    result.places.has(place) == is_kept_place(counted, project, place)
   }
 
   thread = crashed_thread(entries)
   if thread.all(entry => entry.site is none) { return Group { key: none, types: [], places: [] } }
 
   types = types_of(thread, order)
-  places = places_of(thread, rules)
+  places = places_of(thread, project)
   Group { key: key_of(types, places), types, places }
 }
 
@@ -68,12 +68,12 @@ pub fn crashed_thread(entries: [Entry]) -> [Entry] {
   entries[..first + 1 + size]
 }
 
-fn places_of(thread: [Entry], rules: Rules) -> List<Place> {
+fn places_of(thread: [Entry], project: Project) -> List<Place> {
   claim result.is_empty() == thread.all(entry => entry.site is none)
   claim result.strictly_sorted((a, b) => a < b)
-  claim every place: Place { result.has(place) == is_kept_place(thread, rules.own, place) }
+  claim every place: Place { result.has(place) == is_kept_place(thread, project, place) }
 
-  (seen, repeated) = counted_places(thread, rules)
+  (seen, repeated) = counted_places(thread, project)
 
   // The stack can run out in anything that a cycle calls, so only the cycle says which bug it is.
   is_overflow = thread.any(entry => entry.tells_of_overflow)
@@ -81,35 +81,34 @@ fn places_of(thread: [Entry], rules: Rules) -> List<Place> {
 }
 
 // Returns the places of the frames that count, and those that two or more of them have.
-fn counted_places(thread: [Entry], rules: Rules) -> (Set<Place>, Set<Place>) {
+fn counted_places(thread: [Entry], project: Project) -> (Set<Place>, Set<Place>) {
   claim result.0.is_empty() == thread.all(entry => entry.site is none)
   claim result.1.is_empty() or not result.0.is_empty()
   claim every place: Place {
-    result.0.has(place) == comes_up(thread, thread.size, rules.own, place)
+    result.0.has(place) == comes_up(thread, thread.size, project, place)
   }
 
   claim every place: Place {
-    result.1.has(place) == comes_up_twice(thread, thread.size, rules.own, place)
+    result.1.has(place) == comes_up_twice(thread, thread.size, project, place)
   }
 
-  has_own = thread.any(entry => rules.is_own(entry))
+  has_own = thread.any(entry => project.owns(entry))
   var seen = Set<Place>(), repeated = Set<Place>()
   for done, entry in thread {
-    invariant seen.is_empty()
-      == every at in 0..done { not group_rules.counts(thread, at, rules.own) }
+    invariant seen.is_empty() == every at in 0..done { not group_rules.counts(thread, at, project) }
     invariant repeated.is_empty() or not seen.is_empty()
-    invariant every place: Place { seen.has(place) == comes_up(thread, done, rules.own, place) }
+    invariant every place: Place { seen.has(place) == comes_up(thread, done, project, place) }
     invariant every place: Place {
-      repeated.has(place) == comes_up_twice(thread, done, rules.own, place)
+      repeated.has(place) == comes_up_twice(thread, done, project, place)
     }
 
-    prove group_rules.counts(thread, done, rules.own)
-      == (entry.site is not none and (not has_own or promises.is_own(entry, rules.own)))
+    prove group_rules.counts(thread, done, project)
+      == (entry.site is not none and (not has_own or promises.is_own(entry, project)))
     site = entry.site else continue
-    if has_own and not rules.is_own(entry) { continue }
+    if has_own and not project.owns(entry) { continue }
     place = place_of(site, entry.text)
     prove every other: Place {
-      group_rules.counts_for(thread, done, rules.own, other) == (other == place)
+      group_rules.counts_for(thread, done, project, other) == (other == place)
     }
 
     if not seen.add(place) { repeated.add(place) }

@@ -6,7 +6,7 @@
 import ./folding { Fate, Reason }
 import ./layout { Entry, Site }
 import ./parameters { without_parameters }
-import ./project { Project }
+import ./ownership { Project }
 
 pub spec fn is_own(entry: Entry, own: Project) -> Bool {
   site = entry.site else return false

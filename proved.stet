@@ -9,7 +9,7 @@ import ./group_rules {
 import ./grouping { crashed_thread }
 import ./layout { Entry, Order, entries_of }
 import ./places { Place, place_of }
-import ./project { Project }
+import ./ownership { Project }
 import ./promises { is_own }
 
 // Two traces have one signature if they're read as the same functions, files and types of error,

@@ -1,15 +1,55 @@
-// Tells the user's own files from the dependencies that their project keeps among them.
+// Decides whose a frame is. It's the user's if one of their prefixes matches its function or its
+// path, unless it's a dependency's, which their project keeps in a library folder.
+//
+// Only the user's frames count for the group key, so a new answer here changes stored keys.
 
-import ./layout { Site }
+import ./layout { Entry, Site }
 import ./parameters { separators, without_parameters }
+import ./promises
 
 // `library_folders` are the names of the folders that hold dependencies.
 pub data Project { prefixes: [Str], library_folders: [Str] }
 
+// Says whether the entry is one of the user's own frames.
+pub fn Project.owns(self, entry: Entry) -> Bool {
+  claim result == promises.is_own(entry, self)
+
+  site = entry.site else return false
+  has_prefix(site, @prefixes) and not @is_dependency(site)
+}
+
+fn has_prefix(site: Site, prefixes: [Str]) -> Bool {
+  claim result == promises.has_prefix(site, prefixes)
+
+  prefixes.any(prefix => function_has_prefix(site.function, prefix))
+    or holds_own_path(site, prefixes)
+}
+
 // Go escapes some bytes in a package's path, such as the dot in `shop.v2`.
-pub fn function_has_prefix(function: Str, prefix: Str) -> Bool {
+fn function_has_prefix(function: Str, prefix: Str) -> Bool {
   function.starts_with(prefix)
     or (function.has('%') and function.percent_decode_lenient().starts_with(prefix))
+}
+
+// Node prints `name (path)`, and either may have a " (" of its own, so the two can be parted at the
+// wrong one. Reading them otherwise would change signatures that users store. An eval's origin is
+// in the detail, and an ES module's path is a URL, with escapes.
+fn holds_own_path(site: Site, prefixes: [Str]) -> Bool {
+  if not (site.function.has('(')
+      or site.file.has('(')
+      or site.detail.has('(')
+      or site.file.has('%')) {
+    return prefixes.any(prefix => site.file.starts_with(prefix))
+  }
+
+  Site { function, file, detail, .. } = without_parameters(site)
+  place = "{function} ({file}\n{detail}"
+  opens_with_any(place, prefixes) or opens_with_any(place.percent_decode_lenient(), prefixes)
+}
+
+// Says whether one of the prefixes comes right after an opening parenthesis.
+fn opens_with_any(place: [u8], prefixes: [Str]) -> Bool {
+  prefixes.any(prefix => place.contains("({prefix}") or place.contains("(file://{prefix}"))
 }
 
 // Says whether the frame's file is in a library folder that's inside the project.
