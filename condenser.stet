@@ -142,7 +142,7 @@ pub fn condense(
   entries = layout.entries_of(format, trace)
   outward = turned(entries, format.order)
   project = Project { prefixes: own, library_folders }
-  decided = folding.decide(outward, folding.Rules { own: project, min_library_run })
+  decided = folding.decide(outward, folding.Rules { project, min_library_run })
   fates = turned(decided, format.order)
   kept = pieces.gather(entries, fates, format.order)
   group = grouping.group_of(entries, format.order, project)

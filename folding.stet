@@ -29,7 +29,7 @@ pub type Fate = Reason?
 
 pub type RunLength = Int where it >= 1
 
-pub data Rules { own: Project, min_library_run: RunLength }
+pub data Rules { project: Project, min_library_run: RunLength }
 
 // A message, or the frame where an error arose.
 pub spec fn is_essential(entries: [Entry], at: Int) -> Bool {
@@ -44,17 +44,17 @@ pub spec fn is_in_view(site: Site?, entries: [Entry], fates: [Fate]) -> Bool {
   any at in 0..min(entries.size, fates.size) { fates[at] is none and entries[at].site == site }
 }
 
-pub spec fn is_explained(fate: Fate, entries: [Entry], at: Int, own: Project) -> Bool {
+pub spec fn is_explained(fate: Fate, entries: [Entry], at: Int, project: Project) -> Bool {
   opaque
   reason = fate else return true
-  0 <= at < entries.size and is_true(reason, entries, at, own)
+  0 <= at < entries.size and is_true(reason, entries, at, project)
 }
 
 // No shared tail or long run of library frames that begins at `start` or later is left unfolded.
 pub spec fn folds_from(start: Int, entries: [Entry], fates: [Fate], rules: Rules) -> Bool {
   fates.size == entries.size and every at in max(start, 0)..entries.size {
     (not starts_foldable_tail(entries, at) or (fates[at] == :shared and fates[at + 1] == :shared))
-      and not shows_library_run(entries, fates, at, at + rules.min_library_run, rules.own)
+      and not shows_library_run(entries, fates, at, at + rules.min_library_run, rules.project)
   }
 }
 
@@ -72,10 +72,10 @@ pub fn decide(entries: [Entry], rules: Rules) -> List<Fate> {
   }
 
   claim every entry in entries {
-    if promises.is_own(entry, rules.own) { is_in_view(entry.site, entries, result) }
+    if promises.is_own(entry, rules.project) { is_in_view(entry.site, entries, result) }
   }
 
-  claim every at in 0..entries.size { is_explained(result[at], entries, at, rules.own) }
+  claim every at in 0..entries.size { is_explained(result[at], entries, at, rules.project) }
   claim folds_from(0, entries, result, rules)
 
   var fates = List<Fate>.filled(entries.size, none), end = entries.size, cause = entries[..0]
@@ -86,17 +86,17 @@ pub fn decide(entries: [Entry], rules: Rules) -> List<Fate> {
 
     // Causes are decided first, so a shared frame of the user's already has its copy in view.
     invariant every at in end..entries.size {
-      if promises.is_own(entries[at], rules.own) {
+      if promises.is_own(entries[at], rules.project) {
         is_in_view_from(end, entries[at].site, entries, fates)
       }
     }
 
     invariant every entry in cause {
-      if promises.is_own(entry, rules.own) { is_in_view_from(end, entry.site, entries, fates) }
+      if promises.is_own(entry, rules.project) { is_in_view_from(end, entry.site, entries, fates) }
     }
 
     // What's decided so far is hidden for a true reason, and no stack is half decided.
-    invariant every at in end..entries.size { is_explained(fates[at], entries, at, rules.own) }
+    invariant every at in end..entries.size { is_explained(fates[at], entries, at, rules.project) }
     invariant end == entries.size
       or end == 0
       or entries[end].site is none
@@ -118,9 +118,9 @@ pub fn decide(entries: [Entry], rules: Rules) -> List<Fate> {
     spec before = fates
     hide_in_stack(entries[start..tail_start], rules, edit fates[start..tail_start])
     fates[tail_start..end].fill(:shared)
-    proof explained_in_trace(entries, start, tail_start, fates[start..tail_start], rules.own)
+    proof explained_in_trace(entries, start, tail_start, fates[start..tail_start], rules.project)
     proof tail_is_shared(entries, tail_start, end)
-    prove every at in start..end { is_explained(fates[at], entries, at, rules.own) }
+    prove every at in start..end { is_explained(fates[at], entries, at, rules.project) }
     prove stack == run_after(entries, start)
     proof tail_is_longest(entries, start, tail_start, end)
     proof library_runs_are_hidden(entries, start, tail_start, end, fates, rules)
@@ -162,26 +162,26 @@ fn hide_in_stack(stack: [Entry], rules: Rules, edit fates: [Fate]) {
   }
 
   claim every entry in stack {
-    if promises.is_own(entry, rules.own) { is_in_view(entry.site, stack, fates) }
+    if promises.is_own(entry, rules.project) { is_in_view(entry.site, stack, fates) }
   }
 
-  claim every at in 0..stack.size { is_explained_in_stack(fates[at], stack, at, rules.own) }
+  claim every at in 0..stack.size { is_explained_in_stack(fates[at], stack, at, rules.project) }
 
   claim every at in 0..stack.size {
-    not shows_in_stack(stack, fates, at, at + rules.min_library_run, rules.own)
+    not shows_in_stack(stack, fates, at, at + rules.min_library_run, rules.project)
   }
 
   firsts = first_positions(stack)
 
   // These frames aren't folded as library code. The first one is where the error arose.
-  var stays = stack.map(entry => entry.is_buried_origin or rules.own.owns(entry))
+  var stays = stack.map(entry => entry.is_buried_origin or rules.project.owns(entry))
   stays[0] = true
 
   var start = 1
   while start < stack.size {
     invariant start >= 1 and stays.size == stack.size and stays[0]
     invariant every at in 0..stack.size {
-      if stack[at].is_buried_origin or promises.is_own(stack[at], rules.own) { stays[at] }
+      if stack[at].is_buried_origin or promises.is_own(stack[at], rules.project) { stays[at] }
     }
 
     invariant every at in 0..stack.size {
@@ -191,13 +191,13 @@ fn hide_in_stack(stack: [Entry], rules: Rules, edit fates: [Fate]) {
     invariant every at in 0..stack.size { fates[at] is none or is_repeat(fates[at], firsts, at) }
 
     invariant every at in 0..stack.size {
-      if stays[at] { may_stay(stack, at, rules.own) }
+      if stays[at] { may_stay(stack, at, rules.project) }
     }
 
     var end = start
     while end < stack.size and firsts[end] < end { end += 1 }
 
-    if stack[start..end].any(entry => rules.own.owns(entry)) {
+    if stack[start..end].any(entry => rules.project.owns(entry)) {
       hide_repeats(firsts, start, end, edit fates)
     } else if is_deep(firsts[start..end], deep_library_visits) {
       hide_repeats(firsts, start, end, edit fates)
@@ -213,7 +213,7 @@ fn hide_in_stack(stack: [Entry], rules: Rules, edit fates: [Fate]) {
 
   // The first frame with each of the user's sites is the one that's shown.
   prove every at in 0..stack.size {
-    if promises.is_own(stack[at], rules.own) {
+    if promises.is_own(stack[at], rules.project) {
       fates[firsts[at]] is none and stack[firsts[at]].site == stack[at].site
     }
   }

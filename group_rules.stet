@@ -24,39 +24,39 @@ pub spec fn is_crashed_thread(thread: [Entry], entries: [Entry]) -> Bool {
     and every at in 0..entries.size { is_in_thread(entries, at) == (at < thread.size) }
 }
 
-pub spec fn counts(thread: [Entry], at: Int, own: Project) -> Bool {
+pub spec fn counts(thread: [Entry], at: Int, project: Project) -> Bool {
   0 <= at < thread.size
     and thread[at].site is not none
-    and (is_own(thread[at], own) or not thread.any(entry => is_own(entry, own)))
+    and (is_own(thread[at], project) or not thread.any(entry => is_own(entry, project)))
 }
 
-pub spec fn counts_for(thread: [Entry], at: Int, own: Project, place: Place) -> Bool {
+pub spec fn counts_for(thread: [Entry], at: Int, project: Project, place: Place) -> Bool {
   opaque
-  counts(thread, at, own)
+  counts(thread, at, project)
     and thread[at].site is some(site)
     and place_of(site, thread[at].text) == place
 }
 
 // A frame that counts has this place, and comes before `end`.
-pub spec fn comes_up(thread: [Entry], end: Int, own: Project, place: Place) -> Bool {
-  any at in 0..end { counts_for(thread, at, own, place) }
+pub spec fn comes_up(thread: [Entry], end: Int, project: Project, place: Place) -> Bool {
+  any at in 0..end { counts_for(thread, at, project, place) }
 }
 
-pub spec fn comes_up_twice(thread: [Entry], end: Int, own: Project, place: Place) -> Bool {
+pub spec fn comes_up_twice(thread: [Entry], end: Int, project: Project, place: Place) -> Bool {
   any at in 0..end {
-    counts_for(thread, at, own, place) and comes_up(thread, at, own, place)
+    counts_for(thread, at, project, place) and comes_up(thread, at, project, place)
   }
 }
 
-pub spec fn has_repeats(thread: [Entry], own: Project) -> Bool {
-  any place: Place { comes_up_twice(thread, thread.size, own, place) }
+pub spec fn has_repeats(thread: [Entry], project: Project) -> Bool {
+  any place: Place { comes_up_twice(thread, thread.size, project, place) }
 }
 
-pub spec fn is_kept_place(thread: [Entry], own: Project, place: Place) -> Bool {
-  if thread.any(entry => entry.tells_of_overflow) and has_repeats(thread, own) {
-    comes_up_twice(thread, thread.size, own, place)
+pub spec fn is_kept_place(thread: [Entry], project: Project, place: Place) -> Bool {
+  if thread.any(entry => entry.tells_of_overflow) and has_repeats(thread, project) {
+    comes_up_twice(thread, thread.size, project, place)
   } else {
-    comes_up(thread, thread.size, own, place)
+    comes_up(thread, thread.size, project, place)
   }
 }
 

@@ -8,14 +8,15 @@ import ./layout { Entry, Site }
 import ./parameters { without_parameters }
 import ./ownership { Project }
 
-pub spec fn is_own(entry: Entry, own: Project) -> Bool {
+pub spec fn is_own(entry: Entry, project: Project) -> Bool {
   site = entry.site else return false
-  has_prefix(site, own.prefixes) and (own.library_folders.is_empty() or not own.is_dependency(site))
+  has_prefix(site, project.prefixes)
+    and (project.library_folders.is_empty() or not project.is_dependency(site))
 }
 
-pub spec fn has_prefix(site: Site, own: [Str]) -> Bool {
+pub spec fn has_prefix(site: Site, prefixes: [Str]) -> Bool {
   opaque
-  own.any(prefix => names_function(prefix, site.function)) or holds_own_path(site, own)
+  prefixes.any(prefix => names_function(prefix, site.function)) or holds_own_path(site, prefixes)
 }
 
 spec fn names_function(prefix: Str, function: Str) -> Bool {
@@ -23,24 +24,26 @@ spec fn names_function(prefix: Str, function: Str) -> Bool {
     or (function.has('%') and function.bytes.percent_decoded_leniently(false).starts_with(prefix))
 }
 
-spec fn holds_own_path(site: Site, own: [Str]) -> Bool {
+spec fn holds_own_path(site: Site, prefixes: [Str]) -> Bool {
   Site { function, file, detail, .. } = without_parameters(site)
   place = function.bytes + " (" + file.bytes + "\n" + detail.bytes
   if site.function.has('(') or site.file.has('(') or site.detail.has('(') or site.file.has('%') {
-    has_path(place, own) or has_path(place.percent_decoded_leniently(false), own)
+    has_path(place, prefixes) or has_path(place.percent_decoded_leniently(false), prefixes)
   } else {
-    own.any(prefix => site.file.starts_with(prefix))
+    prefixes.any(prefix => site.file.starts_with(prefix))
   }
 }
 
-spec fn has_path(place: [u8], own: [Str]) -> Bool {
-  own.any(prefix => place.contains("(" + prefix.bytes) or place.contains("(file://" + prefix.bytes))
+spec fn has_path(place: [u8], prefixes: [Str]) -> Bool {
+  prefixes.any(
+    prefix => place.contains("(" + prefix.bytes) or place.contains("(file://" + prefix.bytes)
+  )
 }
 
 // The reason is a true one for hiding the frame at `at`.
-pub spec fn is_true(reason: Reason, entries: [Entry], at: Int, own: Project) -> Bool {
+pub spec fn is_true(reason: Reason, entries: [Entry], at: Int, project: Project) -> Bool {
   match reason {
-    :library => not is_own(entries[at], own)
+    :library => not is_own(entries[at], project)
     :cycle(period) => repeats(entries, at - period, at)
     :recursion => any earlier in 0..at { repeats(entries, earlier, at) }
     :shared => is_in_shared_tail(entries, at)
@@ -74,12 +77,12 @@ pub spec fn starts_foldable_tail(entries: [Entry], start: Int) -> Bool {
 }
 
 // A library's frame that has no excuse to be shown: no error arose in it, and it didn't recurse.
-pub spec fn is_plain_library(entries: [Entry], at: Int, own: Project) -> Bool {
+pub spec fn is_plain_library(entries: [Entry], at: Int, project: Project) -> Bool {
   0 < at < entries.size
     and entries[at].site is not none
     and entries[at - 1].site is not none
     and not entries[at].is_buried_origin
-    and not is_own(entries[at], own)
+    and not is_own(entries[at], project)
     and every later in at + 1..entries.size { not repeats(entries, at, later) }
 }
 
@@ -89,11 +92,11 @@ pub spec fn shows_library_run(
   fates: [Fate],
   start: Int,
   end: Int,
-  own: Project,
+  project: Project,
 ) -> Bool {
   0 <= start
     and end <= fates.size
-    and every at in start..end { fates[at] is none and is_plain_library(entries, at, own) }
+    and every at in start..end { fates[at] is none and is_plain_library(entries, at, project) }
 }
 
 // Where the first message from `start` on is, or else the end.

@@ -17,10 +17,10 @@ import ./promises { is_own }
 pub proof fn line_numbers_are_ignored(
   format: Format,
   trace: Str,
-  own: Project,
+  project: Project,
   run: RunLength,
   other_trace: Str,
-  other_own: Project,
+  other_project: Project,
   other_run: RunLength,
 ) {
   spec entries = entries_of(format, trace)
@@ -29,9 +29,9 @@ pub proof fn line_numbers_are_ignored(
   require entries.size == others.size
   require every at in 0..entries.size { names_the_same(entries[at], others[at]) }
 
-  claim condense(trace, format, own.prefixes, run, own.library_folders).signature
+  claim condense(trace, format, project.prefixes, run, project.library_folders).signature
     == condense(
-      other_trace, format, other_own.prefixes, other_run, other_own.library_folders,
+      other_trace, format, other_project.prefixes, other_run, other_project.library_folders,
     ).signature
 }
 
@@ -48,15 +48,15 @@ spec fn names_the_same(entry: Entry, other: Entry) -> Bool {
 pub proof fn library_folders_leave_the_signature_and_count(
   format: Format,
   trace: Str,
-  own: [Str],
+  prefixes: [Str],
   run: RunLength,
   library_folders: [Str],
 ) {
-  claim condense(trace, format, own, run, library_folders).signature
-    == condense(trace, format, own, run).signature
+  claim condense(trace, format, prefixes, run, library_folders).signature
+    == condense(trace, format, prefixes, run).signature
 
-  claim condense(trace, format, own, run, library_folders).frame_count
-    == condense(trace, format, own, run).frame_count
+  claim condense(trace, format, prefixes, run, library_folders).frame_count
+    == condense(trace, format, prefixes, run).frame_count
 }
 
 // Once a frame of the user's counts, two traces have one group key if their crashed threads are
@@ -64,10 +64,10 @@ pub proof fn library_folders_leave_the_signature_and_count(
 pub proof fn key_survives_a_deploy(
   format: Format,
   trace: Str,
-  own: Project,
+  project: Project,
   run: RunLength,
   other_trace: Str,
-  other_own: Project,
+  other_project: Project,
   other_run: RunLength,
   gap: Size,
   added: Size,
@@ -75,19 +75,19 @@ pub proof fn key_survives_a_deploy(
   spec thread = crashed_thread(entries_of(format, trace))
   spec other = crashed_thread(entries_of(format, other_trace))
 
-  require thread.any(entry => is_own(entry, own))
-  require is_deployed(thread, own, other, other_own, gap, added)
+  require thread.any(entry => is_own(entry, project))
+  require is_deployed(thread, project, other, other_project, gap, added)
 
-  claim condense(trace, format, own.prefixes, run, own.library_folders).group_key
+  claim condense(trace, format, project.prefixes, run, project.library_folders).group_key
     == condense(
-      other_trace, format, other_own.prefixes, other_run, other_own.library_folders,
+      other_trace, format, other_project.prefixes, other_run, other_project.library_folders,
     ).group_key
 
-  same_places(thread, own, other, other_own, gap, added)
-  same_types(thread, own, other, other_own, gap, added, format.order)
-  spec before = condense(trace, format, own.prefixes, run, own.library_folders)
+  same_places(thread, project, other, other_project, gap, added)
+  same_types(thread, project, other, other_project, gap, added, format.order)
+  spec before = condense(trace, format, project.prefixes, run, project.library_folders)
   spec after =
-    condense(other_trace, format, other_own.prefixes, other_run, other_own.library_folders)
+    condense(other_trace, format, other_project.prefixes, other_run, other_project.library_folders)
   prove before.group_key is not none and after.group_key is not none
   same_members_sorted(before.places, after.places, (a, b) => a < b)
   same_members_sorted(before.types, after.types, (a, b) => a < b)
@@ -95,9 +95,9 @@ pub proof fn key_survives_a_deploy(
 
 spec fn is_deployed(
   thread: [Entry],
-  own: Project,
+  project: Project,
   other: [Entry],
-  other_own: Project,
+  other_project: Project,
   gap: Int,
   added: Int,
 ) -> Bool {
@@ -106,10 +106,10 @@ spec fn is_deployed(
     and other.size == thread.size + added
     and (thread.get(gap - 1)?.site is not none or thread.get(gap)?.site is not none)
     and every at in gap..gap + added {
-      other[at].site is not none and not is_own(other[at], other_own)
+      other[at].site is not none and not is_own(other[at], other_project)
     }
     and every at in 0..thread.size {
-      is_alike(thread[at], own, other[moved(at, gap, added)], other_own)
+      is_alike(thread[at], project, other[moved(at, gap, added)], other_project)
     }
 }
 
@@ -118,11 +118,12 @@ spec fn moved(at: Int, gap: Int, added: Int) -> Int {
 }
 
 // Nothing is asked of a library's frame, nor of any frame's line and column.
-spec fn is_alike(entry: Entry, own: Project, other: Entry, other_own: Project) -> Bool {
+spec fn is_alike(entry: Entry, project: Project, other: Entry, other_project: Project) -> Bool {
   if entry.site is some(site) {
     other.site is some(other_site)
-      and is_own(entry, own) == is_own(other, other_own)
-      and (not is_own(entry, own) or place_of(site, entry.text) == place_of(other_site, other.text))
+      and is_own(entry, project) == is_own(other, other_project)
+      and (not is_own(entry, project)
+        or place_of(site, entry.text) == place_of(other_site, other.text))
   } else {
     other.site is none
       and entry.error == other.error

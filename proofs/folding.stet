@@ -17,24 +17,30 @@ spec fn is_repeat(fate: Fate, ids: [Size], at: Int) -> Bool {
     }
 }
 
-spec fn is_explained_in_stack(fate: Fate, stack: [Entry], at: Int, own: Project) -> Bool {
+spec fn is_explained_in_stack(fate: Fate, stack: [Entry], at: Int, project: Project) -> Bool {
   reason = fate else return true
   0 <= at < stack.size and match reason {
-    :library => not promises.is_own(stack[at], own)
+    :library => not promises.is_own(stack[at], project)
     :cycle(period) => 0 < period <= at and stack[at - period].site == stack[at].site
     :recursion => any earlier in 0..at { stack[earlier].site == stack[at].site }
     :shared => false
   }
 }
 
-proof fn explained_in_trace(entries: [Entry], start: Int, end: Int, fates: [Fate], own: Project) {
+proof fn explained_in_trace(
+  entries: [Entry],
+  start: Int,
+  end: Int,
+  fates: [Fate],
+  project: Project,
+) {
   require 0 <= start <= end <= entries.size, fates.size == end - start
   require every at in start..end { entries[at].site is not none }
   require every at in 0..fates.size {
-    is_explained_in_stack(fates[at], entries[start..end], at, own)
+    is_explained_in_stack(fates[at], entries[start..end], at, project)
   }
 
-  claim every at in start..end { is_explained(fates[at - start], entries, at, own) }
+  claim every at in start..end { is_explained(fates[at - start], entries, at, project) }
 }
 
 proof fn tail_is_shared(entries: [Entry], start: Int, end: Int) {
@@ -55,18 +61,24 @@ spec fn ends_alike(stack: [Entry], cause: [Entry], size: Int) -> Bool {
   }
 }
 
-spec fn may_stay(stack: [Entry], at: Int, own: Project) -> Bool {
+spec fn may_stay(stack: [Entry], at: Int, project: Project) -> Bool {
   at <= 0
     or at >= stack.size
     or stack[at].is_buried_origin
-    or promises.is_own(stack[at], own)
+    or promises.is_own(stack[at], project)
     or any later in at + 1..stack.size { stack[later].site == stack[at].site }
 }
 
-spec fn shows_in_stack(stack: [Entry], fates: [Fate], start: Int, end: Int, own: Project) -> Bool {
+spec fn shows_in_stack(
+  stack: [Entry],
+  fates: [Fate],
+  start: Int,
+  end: Int,
+  project: Project,
+) -> Bool {
   0 <= start
     and end <= fates.size
-    and every at in start..end { fates[at] is none and not may_stay(stack, at, own) }
+    and every at in start..end { fates[at] is none and not may_stay(stack, at, project) }
 }
 
 spec fn is_stack(entries: [Entry], start: Int, end: Int) -> Bool {
@@ -105,14 +117,14 @@ proof fn library_runs_are_hidden(
       fates[start..tail_start],
       at,
       at + rules.min_library_run,
-      rules.own,
+      rules.project,
     )
   }
 
   claim every at in start..end {
-    not shows_library_run(entries, fates, at, at + rules.min_library_run, rules.own)
+    not shows_library_run(entries, fates, at, at + rules.min_library_run, rules.project)
   } by {
-    if shows_library_run(entries, fates, at, at + rules.min_library_run, rules.own) {
+    if shows_library_run(entries, fates, at, at + rules.min_library_run, rules.project) {
       run_is_in_stack(
         entries,
         start,
@@ -121,7 +133,7 @@ proof fn library_runs_are_hidden(
         fates,
         at,
         at + rules.min_library_run,
-        rules.own,
+        rules.project,
       )
     }
   }
@@ -135,18 +147,18 @@ proof fn run_is_in_stack(
   fates: [Fate],
   from: Int,
   to: Int,
-  own: Project,
+  project: Project,
 ) {
   require is_stack(entries, start, end), start < tail_start <= end, fates.size == entries.size
   require every at in tail_start..end { fates[at] == :shared }
-  require start <= from < end, from < to, shows_library_run(entries, fates, from, to, own)
+  require start <= from < end, from < to, shows_library_run(entries, fates, from, to, project)
   claim to <= tail_start
   claim shows_in_stack(
     entries[start..tail_start],
     fates[start..tail_start],
     from - start,
     to - start,
-    own,
+    project,
   )
 }
 
@@ -168,7 +180,7 @@ proof fn stack_is_folded(
   }
 
   require every at in start..end {
-    not shows_library_run(entries, fates, at, at + rules.min_library_run, rules.own)
+    not shows_library_run(entries, fates, at, at + rules.min_library_run, rules.project)
   }
 
   claim folds_from(start, entries, fates, rules)

@@ -9,67 +9,70 @@ spec fn moved_from(at: Int, gap: Int, added: Int) -> Int {
 
 proof fn same_frames_count(
   thread: [Entry],
-  own: Project,
+  project: Project,
   other: [Entry],
-  other_own: Project,
+  other_project: Project,
   gap: Int,
   added: Int,
   place: Place,
 ) {
-  require is_deployed(thread, own, other, other_own, gap, added)
-  require thread.any(entry => is_own(entry, own))
+  require is_deployed(thread, project, other, other_project, gap, added)
+  require thread.any(entry => is_own(entry, project))
   claim every at in 0..thread.size {
-    counts_for(thread, at, own, place) == counts_for(other, moved(at, gap, added), other_own, place)
+    counts_for(thread, at, project, place)
+      == counts_for(other, moved(at, gap, added), other_project, place)
   }
 
-  claim every at in gap..gap + added { not counts_for(other, at, other_own, place) }
+  claim every at in gap..gap + added { not counts_for(other, at, other_project, place) }
 }
 
 proof fn same_repeats(
   thread: [Entry],
-  own: Project,
+  project: Project,
   other: [Entry],
-  other_own: Project,
+  other_project: Project,
   gap: Int,
   added: Int,
   place: Place,
 ) {
-  require is_deployed(thread, own, other, other_own, gap, added)
-  require thread.any(entry => is_own(entry, own))
-  claim comes_up(thread, thread.size, own, place) == comes_up(other, other.size, other_own, place)
-  claim comes_up_twice(thread, thread.size, own, place)
-    == comes_up_twice(other, other.size, other_own, place)
+  require is_deployed(thread, project, other, other_project, gap, added)
+  require thread.any(entry => is_own(entry, project))
+  claim comes_up(thread, thread.size, project, place)
+    == comes_up(other, other.size, other_project, place)
+  claim comes_up_twice(thread, thread.size, project, place)
+    == comes_up_twice(other, other.size, other_project, place)
 
-  same_frames_count(thread, own, other, other_own, gap, added, place)
+  same_frames_count(thread, project, other, other_project, gap, added, place)
   prove every at in 0..other.size {
-    if counts_for(other, at, other_own, place) {
-      counts_for(thread, moved_from(at, gap, added), own, place)
+    if counts_for(other, at, other_project, place) {
+      counts_for(thread, moved_from(at, gap, added), project, place)
     }
   }
 }
 
 proof fn same_places(
   thread: [Entry],
-  own: Project,
+  project: Project,
   other: [Entry],
-  other_own: Project,
+  other_project: Project,
   gap: Int,
   added: Int,
 ) {
-  require is_deployed(thread, own, other, other_own, gap, added)
-  require thread.any(entry => is_own(entry, own))
+  require is_deployed(thread, project, other, other_project, gap, added)
+  require thread.any(entry => is_own(entry, project))
   require every entry in thread { entry.site is none or not entry.tells_of_overflow }
   require every entry in other { entry.site is none or not entry.tells_of_overflow }
   claim every place: Place {
-    is_kept_place(thread, own, place) == is_kept_place(other, other_own, place)
+    is_kept_place(thread, project, place) == is_kept_place(other, other_project, place)
   }
 
   prove every place: Place {
-    comes_up(thread, thread.size, own, place) == comes_up(other, other.size, other_own, place)
-      and comes_up_twice(thread, thread.size, own, place)
-        == comes_up_twice(other, other.size, other_own, place)
+    comes_up(thread, thread.size, project, place)
+        == comes_up(other, other.size, other_project, place)
+      and comes_up_twice(thread, thread.size, project, place)
+        == comes_up_twice(other, other.size, other_project, place)
   } by {
-    same_repeats(thread, own, other, other_own, gap, added, place)
+    same_repeats(thread, project, other, other_project, gap, added, place)
   }
 
   prove every at in 0..other.size {
@@ -79,15 +82,15 @@ proof fn same_places(
 
 proof fn same_type(
   thread: [Entry],
-  own: Project,
+  project: Project,
   other: [Entry],
-  other_own: Project,
+  other_project: Project,
   gap: Int,
   added: Int,
   order: Order,
   at: Int,
 ) {
-  require is_deployed(thread, own, other, other_own, gap, added)
+  require is_deployed(thread, project, other, other_project, gap, added)
   require 0 <= at < thread.size
   claim gives_type(thread, at, order) == gives_type(other, moved(at, gap, added), order)
 
@@ -109,14 +112,14 @@ proof fn same_type(
 
 proof fn same_types(
   thread: [Entry],
-  own: Project,
+  project: Project,
   other: [Entry],
-  other_own: Project,
+  other_project: Project,
   gap: Int,
   added: Int,
   order: Order,
 ) {
-  require is_deployed(thread, own, other, other_own, gap, added)
+  require is_deployed(thread, project, other, other_project, gap, added)
   claim every name: Text {
     has_type(thread, thread.size, order, name) == has_type(other, other.size, order, name)
   }
@@ -124,7 +127,7 @@ proof fn same_types(
   prove every at in 0..thread.size {
     gives_type(thread, at, order) == gives_type(other, moved(at, gap, added), order)
   } by {
-    same_type(thread, own, other, other_own, gap, added, order, at)
+    same_type(thread, project, other, other_project, gap, added, order, at)
   }
 
   prove every at in 0..other.size {
