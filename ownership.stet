@@ -4,7 +4,8 @@
 // Only the user's frames count for the group key, so a new answer here changes stored keys.
 
 import ./layout { Entry, Site }
-import ./parameters { separators, without_parameters }
+import ./parameters { without_parameters }
+import ./paths { has_in_parentheses, separators, without_prefix }
 import ./promises
 
 // `library_folders` are the names of the folders that hold dependencies.
@@ -47,9 +48,8 @@ fn holds_own_path(site: Site, prefixes: [Str]) -> Bool {
   opens_with_any(place, prefixes) or opens_with_any(place.percent_decode_lenient(), prefixes)
 }
 
-// Says whether one of the prefixes comes right after an opening parenthesis.
-fn opens_with_any(place: [u8], prefixes: [Str]) -> Bool {
-  prefixes.any(prefix => place.contains("({prefix}") or place.contains("(file://{prefix}"))
+fn opens_with_any(text: [u8], prefixes: [Str]) -> Bool {
+  prefixes.any(prefix => has_in_parentheses(text, prefix))
 }
 
 // Says whether the frame's file is in a library folder that's inside the project.
@@ -134,22 +134,6 @@ fn path_after(prefix: Str, place: [u8]) -> [u8]? {
   }
 
   found
-}
-
-// Returns what follows the prefix, which may be spelled with escapes or as a URL. That keeps its
-// escapes, so that an escaped separator isn't taken for one.
-fn without_prefix(path: [u8], prefix: Str) -> [u8]? {
-  from path
-
-  if path.strip_prefix(prefix) is some(rest) { return rest }
-  var rest = path.strip_prefix("file://") else path
-  if rest.strip_prefix(prefix) is some(after) { return after }
-  for byte in prefix.bytes {
-    is_escaped = rest.size >= 3 and rest[0] == '%' and rest[1..3].parse_digits(16) == u64(byte)
-    rest = if is_escaped { rest[3..] } else { try rest.strip_prefix([byte]) }
-  }
-
-  rest
 }
 
 // The folders that hold a file, of those that begin in `rest`, which is its path after `prefix`.

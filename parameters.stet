@@ -1,8 +1,8 @@
 // Tells the parentheses around a function's parameters from those around a path, as Node prints it.
 
 import ./layout { Site }
+import ./paths { has_in_parentheses, separators }
 
-pub const separators = ascii_set(`/\`)
 const parentheses = ascii_set("()")
 const type_ends = ascii_set("(),<")
 const digits = ascii_set("0123456789")
@@ -39,9 +39,7 @@ fn has_open_bracket(text: Str) -> Bool {
 
 fn is_eval_origin(site: Site) -> Bool {
   Site { file, detail, .. } = site
-  detail.has('(')
-    and not file.is_empty()
-    and (detail.contains("({file}:") or detail.contains("(file://{file}:"))
+  detail.has('(') and not file.is_empty() and has_in_parentheses(detail, "{file}:")
 }
 
 // Returns what follows the last parenthesis that comes before any path.

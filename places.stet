@@ -1,6 +1,7 @@
 // Says where a frame is, in terms that a deploy leaves alone.
 
 import ./layout { Site }
+import ./paths { without_folders }
 import ./pattern { Pattern }
 
 pub data Place { function: Text, file: Text }
@@ -39,13 +40,6 @@ fn file_of(site: Site) -> Str {
 
   if site.detail.is_empty() or not site.file.has('/') { return site.file }
   eval_origin.read(site.detail)?.file else site.file
-}
-
-fn without_folders(path: Str) -> Str {
-  from path
-
-  name = path.cut_last('/').1 else path
-  name.cut_last('\\').1 else name
 }
 
 // Compilers and runtimes number the names that they make up, as in `lambda$run$0` or
