@@ -4,8 +4,8 @@
 // Only the user's frames count for the group key, so a new answer here changes stored keys.
 
 import ./layout { Entry, Site }
-import ./parameters { without_parameters }
-import ./paths { has_in_parentheses, separators, without_prefix }
+import ./misreadings { path_after, path_has_prefix, rejoined_call }
+import ./paths { separators, without_prefix }
 import ./promises
 
 // `library_folders` are the names of the folders that hold dependencies.
@@ -23,33 +23,13 @@ fn has_prefix(site: Site, prefixes: [Str]) -> Bool {
   claim result == promises.has_prefix(site, prefixes)
 
   prefixes.any(prefix => function_has_prefix(site.function, prefix))
-    or holds_own_path(site, prefixes)
+    or path_has_prefix(site, prefixes)
 }
 
 // Go escapes some bytes in a package's path, such as the dot in `shop.v2`.
 fn function_has_prefix(function: Str, prefix: Str) -> Bool {
   function.starts_with(prefix)
     or (function.has('%') and function.percent_decode_lenient().starts_with(prefix))
-}
-
-// Node prints `name (path)`, and either may have a " (" of its own, so the two can be parted at the
-// wrong one. Reading them otherwise would change signatures that users store. An eval's origin is
-// in the detail, and an ES module's path is a URL, with escapes.
-fn holds_own_path(site: Site, prefixes: [Str]) -> Bool {
-  if not (site.function.has('(')
-      or site.file.has('(')
-      or site.detail.has('(')
-      or site.file.has('%')) {
-    return prefixes.any(prefix => site.file.starts_with(prefix))
-  }
-
-  Site { function, file, detail, .. } = without_parameters(site)
-  place = "{function} ({file}\n{detail}"
-  opens_with_any(place, prefixes) or opens_with_any(place.percent_decode_lenient(), prefixes)
-}
-
-fn opens_with_any(text: [u8], prefixes: [Str]) -> Bool {
-  prefixes.any(prefix => has_in_parentheses(text, prefix))
 }
 
 // Says whether the frame's file is in a library folder that's inside the project.
@@ -60,10 +40,10 @@ pub fn Project.is_dependency(self, site: Site) -> Bool {
 
   // A folder above the project mustn't count, or moving the project could change its group keys. So
   // only what follows a prefix is looked at, and the longest one decides.
-  place = printed_place(without_parameters(site))
+  call = rejoined_call(site)
   var is_inside = false
   for prefix in @prefixes {
-    rest = path_after(prefix, place) else continue
+    rest = path_after(prefix, call) else continue
     folders = folders_in(rest, prefix)
     if not @library_folders.any(name => has_folder(folders, name)) { return false }
     is_inside = true
@@ -109,31 +89,6 @@ fn has_folder(folders: [[u8]], name: Str) -> Bool {
   not name.is_empty()
     and name.bytes.find_in(separators) is none
     and folders.any(folder => folder == name or folder.percent_decode_lenient() == name)
-}
-
-// Puts Node's `name (path` back together, since the two can be read as parted at the wrong "(". An
-// eval's file can be cut short too, but its detail has all of it, and then the line and column.
-fn printed_place(site: Site) -> Text {
-  is_eval = not site.file.is_empty() and site.detail.contains("{site.file}:")
-  "{site.function} ({if is_eval { site.detail.cut_last(':').0 } else { site.file }}"
-}
-
-// Returns the rest of the place's path, if that starts with the prefix. The path follows the last
-// "(" that's left open, or else the last that has the prefix, as a folder's may not be in pairs.
-fn path_after(prefix: Str, place: [u8]) -> [u8]? {
-  from place
-
-  var found: [u8]? = none, unopened = 0
-  for at, byte in reverse place {
-    if byte == ')' { unopened += 1 }
-    if byte != '(' { continue }
-    rest = without_prefix(place[at + 1..], prefix)
-    if unopened == 0 and rest is not none { return rest }
-    if unopened > 0 { unopened -= 1 }
-    found = found else rest
-  }
-
-  found
 }
 
 // The folders that hold a file, of those that begin in `rest`, which is its path after `prefix`.

@@ -1,5 +1,3 @@
-import ./condenser
-
 fn place_at(function: Str, file: Str) -> Place {
   place_of(
     Site { function, file, line: "7", column: "3", detail: "" },
@@ -25,21 +23,4 @@ test "a function loses each part that follows a dollar sign and has a digit" {
   )
 
   expect place_at(function, "a$1.c") == Place { function: kept, file: "a$1.c" }
-}
-
-fn node_place(frame: Str) -> Text {
-  places = condenser.condense(frame, condenser.node, []).places
-  places.map(place => "{place.function} {place.file}").join("")
-}
-
-test "a folder's parentheses don't get it into a Node frame's place" {
-  expect node_place("at async (/srv/app (old)/a.js:1:2)") == "async a.js"
-  expect node_place(`at async new (C:\Program Files (x86)\a.js:1:2)`) == "new a.js"
-  expect node_place("at eval (eval at f (/b (12:30:45)/a.js:1:2), <anonymous>:1:6)") == "eval a.js"
-}
-
-test "a name that only resembles a path is left as it's read" {
-  expect node_place("at async (anonymous) (/srv/a.js:1:2)") == "(anonymous) a.js"
-  expect node_place("at (/users) (/srv/a.js:1:2)") == "(/users) a.js"
-  expect node_place("at eval (eval at GET /b (a.js:1:2), <anonymous>:1:6)") == "eval a.js"
 }

@@ -1,11 +1,11 @@
 // What the reasons for a fold mean, and what has to be folded, in terms for claims. Nothing here is
-// built. Of the code that it judges, it calls only `is_dependency` and `without_parameters`.
+// built. Of the code that it judges, it calls only `is_dependency` and `path_parts_of`.
 //
 // The entries run from the innermost frame outward. A run is frames with no message between them.
 
 import ./folding { Fate, Reason }
 import ./layout { Entry, Site }
-import ./parameters { without_parameters }
+import ./misreadings { PathParts, path_parts_of }
 import ./ownership { Project }
 
 pub spec fn is_own(entry: Entry, project: Project) -> Bool {
@@ -25,18 +25,18 @@ spec fn names_function(prefix: Str, function: Str) -> Bool {
 }
 
 spec fn holds_own_path(site: Site, prefixes: [Str]) -> Bool {
-  Site { function, file, detail, .. } = without_parameters(site)
-  place = function.bytes + " (" + file.bytes + "\n" + detail.bytes
+  PathParts { lead, file, detail } = path_parts_of(site)
+  call = lead.bytes + " (" + file.bytes + "\n" + detail.bytes
   if site.function.has('(') or site.file.has('(') or site.detail.has('(') or site.file.has('%') {
-    has_path(place, prefixes) or has_path(place.percent_decoded_leniently(false), prefixes)
+    has_path(call, prefixes) or has_path(call.percent_decoded_leniently(false), prefixes)
   } else {
     prefixes.any(prefix => site.file.starts_with(prefix))
   }
 }
 
-spec fn has_path(place: [u8], prefixes: [Str]) -> Bool {
+spec fn has_path(call: [u8], prefixes: [Str]) -> Bool {
   prefixes.any(
-    prefix => place.contains("(" + prefix.bytes) or place.contains("(file://" + prefix.bytes)
+    prefix => call.contains("(" + prefix.bytes) or call.contains("(file://" + prefix.bytes)
   )
 }
 
