@@ -1,6 +1,7 @@
 // The files in fixtures/ were printed by the real runtimes, and only their folders were changed.
 
 import ./condenser
+import ./tests/helpers { is_own }
 
 const java_trace: [u8] = embed "fixtures/java.txt"
 const python_trace: [u8] = embed "fixtures/python.txt"
@@ -171,10 +172,8 @@ test "a Node frame is the user's even if its name has parentheses, or comes from
     "at eval (eval at <anonymous> (eval at <anonymous> (/srv/shop/a.js:2:7)), <anonymous>:1:6)",
   )
 
-  trace = "Error\nat f (/lib/a.js:1:1)\n{frame}\n"
-  expect condenser.condense(trace, node, ["/srv/shop/"], 1).text == trace
-  expect condenser.condense(trace, node, ["/srv/other/"], 1).text
-    == "Error\nat f (/lib/a.js:1:1)\n... 1 library frame\n"
+  expect is_own(frame, node, ["/srv/shop/"])
+  expect not is_own(frame, node, ["/srv/other/"])
 }
 
 // Users store signatures, so each way of printing a frame has to go on being read as it is today.
@@ -220,8 +219,7 @@ test "a Node frame is the user's however its path is spelled" {
     ),
   )
 
-  trace = "Error\nat f (/lib/a.js:1:1)\n{frame}\n"
-  expect condenser.condense(trace, node, [own], 1).text == trace
+  expect is_own(frame, node, [own])
 }
 
 // Node 22 printed these, for functions that `new Function` made on lines 1, 2 and 3.
@@ -245,8 +243,7 @@ test "a Java frame is the user's whatever is around its class's name" {
     "at com.acme.Rule/0x00007f2d74000400.b(Rule.java:4)",
   )
 
-  trace = "Error\nat a.B.c(B.java:1)\n{frame}\n"
-  expect condenser.condense(trace, java, ["com.acme."], 1).text == trace
+  expect is_own(frame, java, ["com.acme."])
 }
 
 // Go 1.26 printed these, for lines of a log and for errors that were joined.

@@ -1,8 +1,5 @@
-import ./condenser { Condensed, Format, Order, condense, go, java, node, python }
-
-fn places_in(condensed: Condensed) -> List<Text> {
-  condensed.places.map(place => "{place.function} {place.file}")
-}
+import ./condenser { Format, Order, condense, go, java, node, python }
+import ./tests/helpers { places_in }
 
 const failed_job = """
   ERROR: job failed

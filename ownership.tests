@@ -1,8 +1,5 @@
 import ./condenser { Condensed, Format, condense, go, java, node, python }
-
-fn places_in(condensed: Condensed) -> List<Text> {
-  condensed.places.map(place => "{place.function} {place.file}")
-}
+import ./tests/helpers { is_dependency, is_own, places_in }
 
 const no_price = """
   TypeError: no price
@@ -82,13 +79,6 @@ test "a name is written as the folder is named, where a URL escapes it" {
   expect places_in(condensed) == ["find app.mjs"]
 }
 
-// Says whether a frame that a prefix makes the user's is folded once the folders are named.
-fn is_folded(frame: Str, format: Format, own: [Str], names: [Str] = ["vendor"]) -> Bool {
-  trace = "{frame}\n{frame}"
-  expect condense(trace, format, own, 1).text == trace
-  condense(trace, format, own, 1, names).text != trace
-}
-
 const plain = Format(["<function> in <file>"])
 
 test "a library folder may be in any format's path" {
@@ -101,52 +91,52 @@ test "a library folder may be in any format's path" {
   )
 
   own: List<Str> = ["com.acme.", "main.", "/srv/"]
-  expect is_folded(frame.replace("#", "vendor"), format, own)
-  expect not is_folded(frame.replace("#", "src"), format, own)
+  expect is_dependency(frame.replace("#", "vendor"), format, own)
+  expect not is_dependency(frame.replace("#", "src"), format, own)
 }
 
 test "a folder that a prefix reaches into is the project's own" {
   prefix = each("/opt/vendor/shop/", "/opt/vendor/", "/opt/vendor", "/opt/ven")
-  expect not is_folded("f in /opt/vendor/shop/a", plain, [prefix])
-  expect is_folded("f in /opt/vendor/shop/vendor/a", plain, [prefix])
-  expect not is_folded("f in /srv/shopvendor/a", plain, ["/srv/shop"])
+  expect not is_dependency("f in /opt/vendor/shop/a", plain, [prefix])
+  expect is_dependency("f in /opt/vendor/shop/vendor/a", plain, [prefix])
+  expect not is_dependency("f in /srv/shopvendor/a", plain, ["/srv/shop"])
 }
 
 test "the longest prefix decides" {
   kept = "/srv/vendor/acme/"
   own: List<Str> = each(["/srv/", kept], [kept, "/srv/"])
-  expect not is_folded("f in /srv/vendor/acme/a", plain, own)
-  expect is_folded("f in /srv/vendor/{each("other", "acme/vendor")}/a", plain, own)
+  expect not is_dependency("f in /srv/vendor/acme/a", plain, own)
+  expect is_dependency("f in /srv/vendor/{each("other", "acme/vendor")}/a", plain, own)
 }
 
 test "with an empty prefix, a library folder may be anywhere in the path" {
-  expect is_folded("f in {each("", "./", "/", "/srv/")}vendor/a", plain, [""])
-  expect not is_folded("a/vendor/f in {each("a", "vendor", "src/vendor")}", plain, [""])
+  expect is_dependency("f in {each("", "./", "/", "/srv/")}vendor/a", plain, [""])
+  expect not is_dependency("a/vendor/f in {each("a", "vendor", "src/vendor")}", plain, [""])
 }
 
 test "a folder that the path leaves again doesn't hold the file" {
-  expect not is_folded("f in /srv/vendor/{each("..", "./..", "/..", "a/../..")}/b", plain, [
+  expect not is_dependency("f in /srv/vendor/{each("..", "./..", "/..", "a/../..")}/b", plain, [
     "/srv/",
   ])
-  expect is_folded("f in /srv/{each("vendor/a/..", "a/../vendor")}/b", plain, ["/srv/"])
+  expect is_dependency("f in /srv/{each("vendor/a/..", "a/../vendor")}/b", plain, ["/srv/"])
 }
 
 test "a name that's empty or has a separator matches nothing" {
   name = each("", "/", "a/b", `a\b`, "a/", "/a", `b\`)
-  expect not is_folded(`f in /srv//a/b/a\b\c`, plain, ["/srv/"], [name])
+  expect not is_dependency(`f in /srv//a/b/a\b\c`, plain, ["/srv/"], [name])
 }
 
 test "escapes are undone once, and don't separate folders" {
   own: List<Str> = ["/srv/my shop/"]
   root = each("/srv/my shop", "file:///srv/my%20shop")
-  expect is_folded("at {root}/a%2520b/c.js:1:2", node, own, ["a%20b"])
-  expect not is_folded("at {root}/a%2520b/c.js:1:2", node, own, ["a b"])
-  expect not is_folded("at {root}/a%2Fb%5Cc/d.js:1:2", node, own, ["a", "b", "c", `a/b\c`])
+  expect is_dependency("at {root}/a%2520b/c.js:1:2", node, own, ["a%20b"])
+  expect not is_dependency("at {root}/a%2520b/c.js:1:2", node, own, ["a b"])
+  expect not is_dependency("at {root}/a%2Fb%5Cc/d.js:1:2", node, own, ["a", "b", "c", `a/b\c`])
 }
 
 test "a prefix may have a URL's scheme" {
   prefix = each("file:///srv/", "http://localhost/")
-  expect is_folded("f in {prefix}th%C3%AFrd/a", plain, [prefix], ["thïrd"])
+  expect is_dependency("f in {prefix}th%C3%AFrd/a", plain, [prefix], ["thïrd"])
 }
 
 test "a Node function's name isn't taken for its path, nor a folder's parentheses for its start" {
@@ -159,30 +149,30 @@ test "a Node function's name isn't taken for its path, nor a folder's parenthese
     "at {function} (eval at f (eval at {function} ({path})), <anonymous>:3:4)",
   )
 
-  expect is_folded(frame.replace("#", "vendor"), node, [prefix])
-  expect not is_folded(frame.replace("#", "src"), node, [prefix])
+  expect is_dependency(frame.replace("#", "vendor"), node, [prefix])
+  expect not is_dependency(frame.replace("#", "src"), node, [prefix])
 }
 
 test "a detail that isn't an eval's origin doesn't stand for the file" {
   format = Format(["<function> in <file> with <detail>"])
-  expect is_folded("f in /srv/vendor/a with (/srv/a:1)", format, ["/srv/"])
-  expect not is_folded("f in /srv/a with (/srv/vendor/a:1)", format, ["/srv/"])
+  expect is_dependency("f in /srv/vendor/a with (/srv/a:1)", format, ["/srv/"])
+  expect not is_dependency("f in /srv/a with (/srv/vendor/a:1)", format, ["/srv/"])
 }
 
 test "a Go frame that's the user's by its function needs the folder in its package and its path" {
   own: List<Str> = ["main.", "acme.com/shop.", each("acme.com/shop", "acme.com/shop/", "acme.com/")]
-  expect is_folded("acme.com/shop/vendor/orm.(*T).Get()\n\t/srv/vendor/orm/a.go:1", go, own)
-  expect is_folded("acme.com/shop/vendor.Get[...]()\n\t/srv/vendor/a.go:1", go, own)
-  expect not is_folded("acme.com/shop/vendor/orm.Get()\n\t/srv/orm/a.go:1", go, own)
+  expect is_dependency("acme.com/shop/vendor/orm.(*T).Get()\n\t/srv/vendor/orm/a.go:1", go, own)
+  expect is_dependency("acme.com/shop/vendor.Get[...]()\n\t/srv/vendor/a.go:1", go, own)
+  expect not is_dependency("acme.com/shop/vendor/orm.Get()\n\t/srv/orm/a.go:1", go, own)
 
   function = each("main.f", "main.vendor", "acme.com/shop.vendor", "acme.com/shop/cart.vendor")
-  expect not is_folded("{function}()\n\t/home/vendor/shop/a.go:1", go, own)
+  expect not is_dependency("{function}()\n\t/home/vendor/shop/a.go:1", go, own)
 }
 
 test "a prefix keeps a Go package that's in a library folder" {
   frame = "acme.com/vendor/orm.Get()\n\t/srv/vendor/orm/a.go:1"
   prefix = each("acme.com/vendor", "acme.com/vendor/orm.", "/srv/vendor/")
-  expect not is_folded(frame, go, ["acme.com/", prefix])
+  expect not is_dependency(frame, go, ["acme.com/", prefix])
 }
 
 const dotted_package = """
@@ -245,29 +235,27 @@ test "a path in parentheses is still the user's in a format of their own" {
     ("at <function> <detail>", "at f with(/srv/shop+0x1d)", "/srv/"),
   )
 
-  trace = "{frame}\n{frame}"
   format = Format([source])
-  expect condense(trace, format, [prefix], 1).text == trace
-  expect condense(trace, format, ["other"], 1).text != trace
+  expect is_own(frame, format, [prefix])
+  expect not is_own(frame, format, ["other"])
 }
 
 test "only a frame's last detail is searched for a path" {
   format = Format(["<function> <detail>\n<file>:<line>[ from<detail>]"])
-  (frame, is_own) = each(
+  (frame, is_users) = each(
     ("f (/lib/a)\na:1 from (/srv/a)", true),
     ("f (/srv/a)\na:1", true),
     ("f (/srv/a)\na:1 from (/lib/a)", false),
     ("f (/srv/a)\na:1 from", false),
   )
 
-  trace = "{frame}\n{frame}"
-  expect (condense(trace, format, ["/srv/"], 1).text == trace) == is_own
+  expect is_own(frame, format, ["/srv/"]) == is_users
 }
 
 test "a package that's only named for a library folder needs the project's folder to survive a move" {
   frame = "acme.com/shop/vendor.G()\n\t#/shop/suppliers/a.go:1"
   moved = frame.replace("#", "/srv/vendor")
-  expect not is_folded(frame.replace("#", "/srv"), go, ["acme.com/shop"])
-  expect is_folded(moved, go, ["acme.com/shop"])
-  expect not is_folded(moved, go, ["acme.com/shop", "/srv/vendor/shop/"])
+  expect not is_dependency(frame.replace("#", "/srv"), go, ["acme.com/shop"])
+  expect is_dependency(moved, go, ["acme.com/shop"])
+  expect not is_dependency(moved, go, ["acme.com/shop", "/srv/vendor/shop/"])
 }

@@ -1,6 +1,7 @@
 // Prints frames whose names and folders are as odd as a runtime allows, and checks whose they are.
 
 import condenser { Format, condense }
+import ./helpers { is_dependency, is_own }
 
 const odd_parts: [Str] = [
   "a", " ", " (", ")", "(", "ö", "%", "%20", ":1", "/", "//", "async", "new",
@@ -10,14 +11,6 @@ type OddPart = Int where 0 <= it < odd_parts.size
 type OddText = List<OddPart> where 1 <= it.size <= 4
 
 fn text_of(odd: OddText) -> Text { odd.map(part => odd_parts[part]).join("") }
-
-// The frame is shown if it has the prefix, and is folded as library code if not.
-fn check_owner(frame: Str, format: Format, prefix: Str) {
-  origin = "at f (f.js:1:1)\n"
-  expect condense("{origin}{frame}", format, [prefix], 1).text == "{origin}{frame}"
-  expect condense("{origin}{frame}", format, ["{prefix}other"], 1).text
-    == "{origin}... 1 library frame"
-}
 
 fn file_url(path: Str) -> Text {
   "file://" + path.replace("%", "%25").replace(" ", "%20").replace("ö", "%C3%B6")
@@ -34,7 +27,9 @@ test "a Node frame is the user's just if it's in their folder" (name: OddText, f
     "{function} (eval at f (eval at {function} ({place})), <anonymous>:3:4)",
   )
 
-  check_owner("at {each("", "async ", "new ")}{frame}", condenser.node, prefix)
+  line = "at {each("", "async ", "new ")}{frame}"
+  expect is_own(line, condenser.node, [prefix])
+  expect not is_own(line, condenser.node, ["{prefix}other"])
 }
 
 // A Node frame in each of its forms, for a file that's given by its path or by its URL.
@@ -56,7 +51,7 @@ test "a Node frame is a dependency's just if a library folder is between its pro
 ) {
   folder = "lib{text_of(library).replace("/", "")}"
   prefix = "/srv/{folder}/{text_of(above)}/shop{each("", "/")}"
-  (inside, is_dependency) = each(
+  (inside, is_installed) = each(
     ("{folder}/{text_of(below)}/a.js", true),
     ("{text_of(below)}/{folder}/a.js", true),
     ("{text_of(below)}/{folder}.d/a.js", false),
@@ -64,10 +59,8 @@ test "a Node frame is a dependency's just if a library folder is between its pro
   )
 
   function = each("{text_of(name)}/{folder}/f", "async")
-  origin = "at f (f.js:1:1)\n"
   frame = frame_in("{prefix.trim_suffix("/")}/{inside}", function)
-  expect condense("{origin}{frame}", condenser.node, [prefix], 1, [folder]).text
-    == if is_dependency { "{origin}... 1 library frame" } else { "{origin}{frame}" }
+  expect is_dependency(frame, condenser.node, [prefix], [folder]) == is_installed
 }
 
 const package_parts: [Str] = ["a", ".", ".v2", "/a", "-", "ö", " ", "%", "%2e", "+"]
@@ -90,11 +83,6 @@ fn go_frame(package: Str, function: Str) -> Text {
   "{printed}.{function}(0x1)\n\t/srv/{package}/a.go:1 +0x1d"
 }
 
-fn is_own(frame: Str, format: Format, own: [Str], library_folders: [Str] = []) -> Bool {
-  condense("{frame}\n{frame}", format, own, 1, library_folders).pieces.map(piece => piece.kind)
-    == [:frame, :frame]
-}
-
 test "a Go frame is the user's just if it's in their module, and not in its library folder" (
   name: PackageName,
   below: PackageName,
@@ -109,8 +97,7 @@ test "a Go frame is the user's just if it's in their module, and not in its libr
   expect not is_own(own, condenser.go, ["{module}other"], names)
 
   vendored = go_frame("{module}/vendor/{inner}", function)
-  expect is_own(vendored, condenser.go, [module])
-  expect not is_own(vendored, condenser.go, [module], names)
+  expect is_dependency(vendored, condenser.go, [module], names)
   expect is_own(vendored, condenser.go, [module, "{module}/vendor/{inner}"], names)
 }
 
@@ -178,7 +165,8 @@ test "a Java frame's owner and signature don't depend on where its class was loa
 
   jar = each("", " ~[shop.jar!/lib/a.jar:1]")
   frame = "at {start}{call.replace("#", Int(address).hex(16))}{jar}"
-  check_owner(frame, condenser.java, "com.acme.")
+  expect is_own(frame, condenser.java, ["com.acme."])
+  expect not is_own(frame, condenser.java, ["com.acme.other"])
   expect condense(frame, condenser.java, []).signature
     == condense("at {call.replace("#", 1.hex(16))}", condenser.java, []).signature
 }
