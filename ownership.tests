@@ -1,5 +1,6 @@
 import ./condenser { Condensed, Format, condense, go, java, node, python }
 import ./tests/helpers { is_dependency, is_own, places_in }
+import ./tests/odd_frames { each_node_frame }
 
 const no_price = """
   TypeError: no price
@@ -142,13 +143,8 @@ test "a prefix may have a URL's scheme" {
 test "a Node function's name isn't taken for its path, nor a folder's parentheses for its start" {
   prefix = each("/srv/", "/", "")
   function = each("loads (/srv/vendor/a.js)", "loads (/srv/a.js)", "GET /vendor/a", "async")
-  path = "/srv/#/{each("", "(group)/", "app (old (2))/", "backup (12:30:45)/")}a.js:1:2"
-  frame = each(
-    "at {function} ({path})",
-    "at eval (eval at {function} ({path}), <anonymous>:3:4)",
-    "at {function} (eval at f (eval at {function} ({path})), <anonymous>:3:4)",
-  )
-
+  path = "/srv/#/{each("", "(group)/", "app (old (2))/", "backup (12:30:45)/")}a.js"
+  frame = each_node_frame(function, path)
   expect is_dependency(frame.replace("#", "vendor"), node, [prefix])
   expect not is_dependency(frame.replace("#", "src"), node, [prefix])
 }

@@ -2,45 +2,14 @@
 
 import condenser { Format, condense }
 import ./helpers { is_dependency, is_own }
-
-const odd_parts: [Str] = [
-  "a", " ", " (", ")", "(", "ö", "%", "%20", ":1", "/", "//", "async", "new",
-]
-
-type OddPart = Int where 0 <= it < odd_parts.size
-type OddText = List<OddPart> where 1 <= it.size <= 4
-
-fn text_of(odd: OddText) -> Text { odd.map(part => odd_parts[part]).join("") }
-
-fn file_url(path: Str) -> Text {
-  "file://" + path.replace("%", "%25").replace(" ", "%20").replace("ö", "%C3%B6")
-}
+import ./odd_frames { OddText, each_node_frame, file_url, node_keywords, text_of }
 
 test "a Node frame is the user's just if it's in their folder" (name: OddText, folder: OddText) {
   prefix = "/srv/{text_of(folder)}/"
-  place = each("{prefix}a.js", file_url("{prefix}a.js")) + ":1:2"
-  function = each(text_of(name), "async", "new")
-  frame = each(
-    "{place}",
-    "{function} ({place})",
-    "{function} (eval at {function} ({place}), <anonymous>:3:4)",
-    "{function} (eval at f (eval at {function} ({place})), <anonymous>:3:4)",
-  )
-
-  line = "at {each("", "async ", "new ")}{frame}"
-  expect is_own(line, condenser.node, [prefix])
-  expect not is_own(line, condenser.node, ["{prefix}other"])
-}
-
-// A Node frame in each of its forms, for a file that's given by its path or by its URL.
-fn frame_in(path: Str, function: Str) -> Text {
-  place = each("{path}", file_url(path)) + ":1:2"
-  "at " + each(
-    "{place}",
-    "{function} ({place})",
-    "{function} (eval at {function} ({place}), <anonymous>:3:4)",
-    "{function} (eval at f (eval at {function} ({place})), <anonymous>:3:4)",
-  )
+  file = each("{prefix}a.js", file_url("{prefix}a.js"))
+  frame = each_node_frame(each(text_of(name), "async", "new"), file, each(node_keywords))
+  expect is_own(frame, condenser.node, [prefix])
+  expect not is_own(frame, condenser.node, ["{prefix}other"])
 }
 
 test "a Node frame is a dependency's just if a library folder is between its project and its file" (
@@ -59,7 +28,8 @@ test "a Node frame is a dependency's just if a library folder is between its pro
   )
 
   function = each("{text_of(name)}/{folder}/f", "async")
-  frame = frame_in("{prefix.trim_suffix("/")}/{inside}", function)
+  path = "{prefix.trim_suffix("/")}/{inside}"
+  frame = each_node_frame(function, each("{path}", file_url(path)))
   expect is_dependency(frame, condenser.node, [prefix], [folder]) == is_installed
 }
 
@@ -231,26 +201,20 @@ fn check_move(frame: Str, format: Format, folder: Str, printed_folder: Str) {
   expect before.group_key is not none and after.group_key == before.group_key
 }
 
-fn node_frame() -> Text {
+fn check_node_move(folder: Str, printed_folder: Str) {
   function = each("f", "async", "new", "adds (twice)", "GET /a")
-  frame = each(
-    "#a.js:1:2",
-    "{function} (#a.js:1:2)",
-    "{function} (eval at {function} (#a.js:1:2), <anonymous>:3:4)",
-    "{function} (eval at f (eval at {function} (#a.js:1:2)), <anonymous>:3:4)",
-  )
-
-  "at {each("", "async ", "new ")}{frame}"
+  frame = each_node_frame(function, "#a.js", each(node_keywords))
+  check_move(frame, condenser.node, folder, printed_folder)
 }
 
 test "a Node frame keeps its group key whatever folder it moves to" (name: OddText) {
   folder = "/srv/{text_of(name)}/"
-  check_move(node_frame(), condenser.node, folder, each(folder, file_url(folder)))
+  check_node_move(folder, each(folder, file_url(folder)))
 }
 
 test "a Node frame keeps its group key in a folder that misleads the reading" {
   folder = each("/srv/app (old)/", `C:\Program Files (x86)\`, "/srv/backup (12:30:45)/")
-  check_move(node_frame(), condenser.node, folder, folder)
+  check_node_move(folder, folder)
 }
 
 test "a Python or Go frame keeps its group key whatever folder it moves to" (name: OddText) {
