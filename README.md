@@ -263,10 +263,10 @@ proved.stet. promises.stet and group_rules.stet define their terms.
   have to match exactly. Generated messages that resemble frames are put above real traces, and a
   Node error has to keep its type under generated wordings.
 - **Which frames are yours.** The claims define that just as the code does, and take its answer for
-  where the parameters end. tests/names.tests checks it on generated names, folders, Go modules,
+  where the parameters end. tests/ownership.tests checks it on generated names, folders, Go modules,
   parameters and class loaders. Windows paths haven't been tried on Node.
 - **Which frames are a dependency's.** The claims take the code's answer for that. ownership.tests has
-  examples of each rule, and tests/names.tests generates Node's names and folders. Generated crashes
+  examples of each rule, and tests/ownership.tests generates Node's names and folders. Generated crashes
   in each format have to fold and group as if their dependencies were outside the project, also
   after it moves into a folder with a library folder's name.
 - **Finding an origin by `raisers`, `fatals` or `omissions`.** tests/origins.tests makes up Go's

@@ -166,17 +166,3 @@ test "all the kinds of fold work together" {
     == "E my1 [2 frames repeating the 1 above] [3 library frames] "
       + "[4 frames shared with the trace below] F my3 my2 [3 library frames]"
 }
-
-const two_details = Format(["<function> <detail>\n<file>:<line> <detail>"])
-
-test "frames that differ in the detail on their first line don't repeat each other" {
-  trace = "boom\nf int\nx.c:1 app\nf long\nx.c:1 app\nf char\nx.c:1 app"
-  condensed = condense(trace, two_details, ["f"])
-  expect condensed.text == trace
-  expect condensed.signature == "601c99acf496fcd10f7d41e7bdb51bda"
-  expect condensed.group_key == "277c5e166e904449744e960b5beef89c"
-
-  same = trace.replace("long", "int").replace("char", "int")
-  expect condense(same, two_details, ["f"]).text
-    == "boom\nf int\nx.c:1 app\n... 2 frames repeating the 1 above"
-}

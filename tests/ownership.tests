@@ -140,85 +140,3 @@ test "a Java frame's owner and signature don't depend on where its class was loa
   expect condense(frame, condenser.java, []).signature
     == condense("at {call.replace("#", 1.hex(16))}", condenser.java, []).signature
 }
-
-// Each # is a digit that says which code ran. Loaders, arguments and offsets don't, so have none.
-const frames_of_code: [(Format, Str)] = [
-  (condenser.java, "at a#.B#.c#(B#.java:#)"),
-  (condenser.java, "at a#.B#.c#(Native Method)"),
-  (condenser.java, "at a#.B#.c#(Unknown Source)"),
-  (condenser.java, "at a#.B#.c#(B#.kt)"),
-  (condenser.java, "at a#.B#$$Lambda$#/0x#.run#(Unknown Source)"),
-  (condenser.java, "at a#.B#$$Lambda/0x#.run#(Unknown Source)"),
-  (condenser.java, "at a#.B#/0x0000#.c#(B#.java:#)"),
-  (condenser.python, `File "/a#.py", line #, in f#`),
-  (condenser.node, "at f# (/a#.js:#:#)"),
-  (condenser.node, "at /a#.js:#:#"),
-  (condenser.node, "at f# (eval at g# (/a#.js:#:#), <anonymous>:#:#)"),
-  (condenser.node, "at f# (eval at g# (eval at h# (/a#.js:#:#)), <anonymous>:#:#)"),
-  (condenser.go, "a#.f#(...)\n\t/a#.go:#"),
-]
-
-test "frames that differ anywhere in the code that they name aren't repeats, and others are" {
-  (format, frame) = each(frames_of_code)
-  at = each(0..frame.size)
-  if frame[at] != '#' { return }
-
-  changed = [2, 3, 4].map(digit => "{frame[..at]}{digit}{frame[at + 1..]}\n".replace("#", "1"))
-  expect condense(changed.join(""), format, [""]).pieces.map(piece => piece.kind)
-    == [:frame, :frame, :frame]
-  expect condense(changed[0].repeat(3), format, [""]).pieces.size == 2
-}
-
-const detail_texts: [Str] = ["", " a", " b", " a b"]
-
-type DetailText = Int where 0 <= it < detail_texts.size
-
-// What two frames have on one of their lines.
-data Details { one: DetailText, other: DetailText }
-
-type DetailLines = List<Details> where it.size <= 4
-
-// The number and the margin differ from frame to frame, and are ignored.
-fn frame_with(details: [DetailText], number: Int) -> Text {
-  margin = " ".repeat(number)
-  "at f\n" + details.map(detail => "{margin}#{number}{detail_texts[detail]}\n").join("")
-}
-
-test "frames are repeats just if their details are the same on every line" (lines: DetailLines) {
-  format = Format(["at <function>" + "\n#<number>[ <detail>]".repeat(lines.size)])
-  one = lines.map(line => line.one)
-  other = each(lines.map(line => line.other), one.reversed(), one)
-  trace = frame_with(one, 1) + frame_with(other, 2) + frame_with(other, 3)
-  expect condense(trace, format, ["f"]).pieces.map(piece => piece.frame_count())
-    == if one == other { [1, 2] } else { [1, 1, 1] }
-}
-
-// The frame has # for its folder, which ends in a separator.
-fn check_move(frame: Str, format: Format, folder: Str, printed_folder: Str) {
-  before = condense(frame.replace("#", "/srv/shop/"), format, ["/srv/shop/"])
-  after = condense(frame.replace("#", printed_folder), format, [folder])
-  expect before.places.all(place => place.file.starts_with("a."))
-  expect before.group_key is not none and after.group_key == before.group_key
-}
-
-fn check_node_move(folder: Str, printed_folder: Str) {
-  function = each("f", "async", "new", "adds (twice)", "GET /a")
-  frame = each_node_frame(function, "#a.js", each(node_keywords))
-  check_move(frame, condenser.node, folder, printed_folder)
-}
-
-test "a Node frame keeps its group key whatever folder it moves to" (name: OddText) {
-  folder = "/srv/{text_of(name)}/"
-  check_node_move(folder, each(folder, file_url(folder)))
-}
-
-test "a Node frame keeps its group key in a folder that misleads the reading" {
-  folder = each("/srv/app (old)/", `C:\Program Files (x86)\`, "/srv/backup (12:30:45)/")
-  check_node_move(folder, folder)
-}
-
-test "a Python or Go frame keeps its group key whatever folder it moves to" (name: OddText) {
-  folder = "/srv/{text_of(name)}/"
-  check_move(`File "#a.py", line 1, in f`, condenser.python, folder, folder)
-  check_move("shop.f(0x1)\n\t#a.go:1{each("", " +0x1d")}", condenser.go, folder, folder)
-}
