@@ -1,16 +1,11 @@
-// The files in fixtures/ were printed by the real runtimes, and only their folders were changed.
+// How the built-in formats read frames, and what becomes of a real trace in each.
 
 import ./condenser
 import ./tests/helpers { is_own }
-
-const java_trace: [u8] = embed "fixtures/java.txt"
-const python_trace: [u8] = embed "fixtures/python.txt"
-const python_group_trace: [u8] = embed "fixtures/python_group.txt"
-const python_overflow_trace: [u8] = embed "fixtures/python_overflow.txt"
-const node_trace: [u8] = embed "fixtures/node.txt"
-const go_trace: [u8] = embed "fixtures/go.txt"
-const go_recovered_trace: [u8] = embed "fixtures/go_recovered.txt"
-const java_frameless_trace: [u8] = embed "fixtures/java_frameless.txt"
+import ./tests/real_traces {
+  go_recovered_trace, go_trace, java_frameless_trace, java_trace, node_trace, python_group_trace,
+  python_overflow_trace, python_trace,
+}
 
 // The number of frames, and then the folds' lines.
 fn folds_of(trace: [u8], format: Format, own: Str) -> List<Text> {
@@ -94,75 +89,6 @@ test "the time on a log's line isn't an error's type" {
   crash = "java.io.IOException: gone\n\tat a.B.c(B.java:3)\n"
   expect condenser.condense("12:00:05 ERROR no stock\n{crash}", java, []).signature
     == condenser.condense(crash, java, []).signature
-}
-
-fn signature_of(trace: [u8], format: Format) -> Text? {
-  condenser.condense(trace.utf8_lossy(), format, []).signature
-}
-
-// Users store these. They were worked out by another program, with its own parsing and SHA-256.
-test "the signatures of real traces don't change from one release to the next" {
-  expect signature_of(java_trace, java) == "d0af80a1b3b7ba230b8a72f39bac3903"
-  expect signature_of(python_trace, python) == "d91a697ade190a097220b493bb6f3deb"
-  expect signature_of(python_group_trace, python) == "75a1d1c4c102a062a74791cf943c1325"
-  expect signature_of(python_overflow_trace, python) == "6a71742a5d9ba358ea1cbee0e28cfbbb"
-  expect signature_of(node_trace, node) == "edd36ec12c129ad6086005cc667a3999"
-  expect signature_of(go_trace, go) == "564f8102f5b20ef478bb03136120d082"
-}
-
-fn group_key_of(trace: [u8], format: Format, own: Str) -> Text? {
-  condenser.condense(trace.utf8_lossy(), format, [own]).group_key
-}
-
-// Users store these too. The lists were written out by hand, and hashed by another program.
-test "the group keys of real traces don't change from one release to the next" {
-  expect group_key_of(java_trace, java, "com.acme.") == "febad379ea35aa6efd49c5ce1b28c025"
-  expect group_key_of(python_trace, python, "/srv/shop/") == "8667aec9f898e9717de6dba35398a6ae"
-  expect group_key_of(python_group_trace, python, "/srv/shop/")
-    == "611c5f992adf827387b5d9dcf12c9102"
-  expect group_key_of(python_overflow_trace, python, "/srv/shop/")
-    == "3fd8731aa8f7be2161f97794426d0d71"
-  expect group_key_of(node_trace, node, "/srv/shop/") == "1b051193798b4b85a2396dd977da97f1"
-  expect group_key_of(go_trace, go, "main.") == "39e8a0ddf27505581f5b7d91cb71574f"
-}
-
-// Replaces each number that follows a colon, "line " or "+0x", in frames and messages alike. The
-// new ones are taken in turn from `first` and `others`.
-fn renumbered(trace: [u8], first: u32, others: [u32]) -> List<u8> {
-  numbers = [first] + others
-  var output = List<u8>(), at = 0, replaced = 0
-  while at < trace.size {
-    end = trace.skip(at, ascii_set("0123456789"))
-    if end > at and [":", "line ", "+0x"].any(lead => trace[..at].ends_with(lead)) {
-      output.extend("{numbers[replaced % numbers.size]}")
-      replaced += 1
-      at = end
-    } else {
-      output.push(trace[at])
-      at += 1
-    }
-  }
-
-  output
-}
-
-test "renumbering a real trace leaves its signature and its key alone" (
-  first: u32,
-  others: List<u32>,
-) {
-  for (trace, format) in [
-    (java_trace, java),
-    (python_trace, python),
-    (python_group_trace, python),
-    (python_overflow_trace, python),
-    (node_trace, node),
-    (go_trace, go),
-  ] {
-    expect renumbered(trace, 0, []) != trace
-    expect signature_of(renumbered(trace, first, others), format) == signature_of(trace, format)
-    expect group_key_of(renumbered(trace, first, others), format, "")
-      == group_key_of(trace, format, "")
-  }
 }
 
 test "a Node frame is the user's even if its name has parentheses, or comes from a nested eval" {

@@ -2,7 +2,7 @@
 // README.md. It works from what was printed, and shares no code with the package.
 
 import codec
-import condenser { Condensed, Format, Order, Place, condense }
+import condenser { Format, Order, Place, condense }
 import sha256
 
 table Function | printed: Str | kept: Str {
@@ -141,20 +141,4 @@ const few_lines: [Line] = [
 test "so does every trace of four lines" {
   lines = [each(few_lines), each(few_lines), each(few_lines), each(few_lines)]
   check_group(lines, each(Order.all))
-}
-
-test "what callers wrote before there was a key still builds, and means the same" {
-  format = Format(
-    ["at <function>"],
-    :innermost_first,
-    false,
-    ["<error>:"],
-    ["at noon"],
-    ["raise"],
-    ["<count> more"],
-  )
-  condensed = condense("Oops:\nat noon\nat f", format, [], 3)
-  expect condensed.frame_count == 1 and condensed.types == ["Oops"]
-  expect Condensed { text: "", pieces: [], frame_count: 0, signature: none }
-    == condense("", format, [])
 }

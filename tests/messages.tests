@@ -2,10 +2,7 @@
 // numbers after colons. None may change how the frames below are read.
 
 import condenser { Format, condense }
-
-const java_trace: [u8] = embed "../fixtures/java.txt"
-const node_trace: [u8] = embed "../fixtures/node.txt"
-const go_trace: [u8] = embed "../fixtures/go.txt"
+import ./real_traces { go_trace, java_trace, node_trace }
 
 table Lead | text: Str {
   nothing  | ""
