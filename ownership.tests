@@ -2,6 +2,127 @@ import ./condenser { Condensed, Format, condense, go, java, node, python }
 import ./tests/helpers { is_dependency, is_own, places_in }
 import ./tests/odd_frames { each_node_frame }
 
+// Prefixes
+
+test "a Node frame is the user's even if its name has parentheses, or comes from a nested eval" {
+  frame = each(
+    "at adds (twice) (/srv/shop/a.js:10:26)",
+    "at adds (twice) (file:///srv/shop/app (old)/a.mjs:10:26)",
+    "at eval (eval at <anonymous> (eval at <anonymous> (/srv/shop/a.js:2:7)), <anonymous>:1:6)",
+  )
+
+  expect is_own(frame, node, ["/srv/shop/"])
+  expect not is_own(frame, node, ["/srv/other/"])
+}
+
+// This is how Node 22 prints them.
+test "a Node frame is the user's however its path is spelled" {
+  (own, frame) = each(
+    ("/srv/my shöp/", "at b (file:///srv/my%20sh%C3%B6p/a.mjs:2:14)"),
+    ("/srv/my shöp/", "at file:///srv/my%20sh%C3%B6p/a.mjs:4:1"),
+    ("/srv/app (old)/", "at adds (twice) (/srv/app (old)/a.js:1:32)"),
+    ("/srv/", "at eval (eval at f (eval at g (a:1:1) (/srv/a.js:3:1)), <anonymous>:1:1)"),
+    ("/srv/app (old)/", "at async (/srv/app (old)/a.js:2:20)"),
+    (
+      "/srv/app (old)/",
+      "at eval (eval at f (eval at <anonymous> (/srv/app (old)/a.js:3:1)), <anonymous>:1:1)",
+    ),
+  )
+
+  expect is_own(frame, node, [own])
+}
+
+// Java 17 printed these, for a class loader that's named after its jar, and for a hidden class.
+test "a Java frame is the user's whatever is around its class's name" {
+  frame = each(
+    "at /opt/plugins/shop-1.2.jar//com.acme.Shop.b(Shop.java:4)",
+    "at com.acme.Rule/0x00007f2d74000400.b(Rule.java:4)",
+  )
+
+  expect is_own(frame, java, ["com.acme."])
+}
+
+const dotted_package = """
+  panic: x
+
+  goroutine 1 [running]:
+  main.boom()
+  \t/srv/shop/m.go:5 +0x38
+  acme.com/shop%2ev2.C(...)
+  \t/srv/shop/s.go:4
+  acme.com/shop%2ev2.B(...)
+  \t/srv/shop/s.go:3
+  acme.com/shop%2ev2.A(...)
+  \t/srv/shop/s.go:2
+  """
+
+test "a prefix matches a function as it's printed or with its escapes undone" {
+  prefix = each("acme.com/shop.v2", "acme.com/shop%2ev2")
+  condensed = condense(dotted_package, go, ["main.", prefix])
+  expect condensed.text == dotted_package
+  expect condensed.places.size == 4 and places_in(condensed)[0] == "acme.com/shop%2ev2.A s.go"
+  expect condensed.group_key == "351092c0081d1e57314007491c4f3309"
+
+  expect condense(dotted_package, go, ["main.", "acme.com/shop.v3"]).text.lines()
+    == dotted_package.lines()[..5] + ["... 3 library frames"]
+}
+
+test "a path in parentheses is still the user's in a format of their own" {
+  (source, frame, prefix) = each(
+    ("at <function> (<file>:<line>)", "at adds (twice) (/srv/a.js:1)", "/srv/"),
+    ("at <function> (<file>:<line>)", "at adds (twice) (cart.js:1)", "cart"),
+    ("at <function> (<file>:<line>)", "at a < b (app (old)/a.js:1)", "app (old)/"),
+    ("at <function> (<file>:<line>)", "at f (1) intro/a.js:1)", "1) intro/"),
+    ("at <function>", "at a.B.c(Shop.java:3)", "Shop."),
+    ("at <function>", "at f(int) (bin/shop+0x1d)", "bin/"),
+    ("at <function> <detail>", "at f with(/srv/shop+0x1d)", "/srv/"),
+  )
+
+  format = Format([source])
+  expect is_own(frame, format, [prefix])
+  expect not is_own(frame, format, ["other"])
+}
+
+test "only a frame's last detail is searched for a path" {
+  format = Format(["<function> <detail>\n<file>:<line>[ from<detail>]"])
+  (frame, is_users) = each(
+    ("f (/lib/a)\na:1 from (/srv/a)", true),
+    ("f (/srv/a)\na:1", true),
+    ("f (/srv/a)\na:1 from (/lib/a)", false),
+    ("f (/srv/a)\na:1 from", false),
+  )
+
+  expect is_own(frame, format, ["/srv/"]) == is_users
+}
+
+// The types of parameters
+
+const cpp = Format(["at <function> in <file>:<line>"])
+
+const priced_order = """
+  boom
+  at shop::price(int) in /opt/vendor/shop/a.cc:5
+  at shop::total(shop::Order) in /opt/vendor/shop/a.cc:6
+  at shop::bill(shop::Order) in /opt/vendor/shop/a.cc:7
+  at shop::pay(shop::Order) in /opt/vendor/shop/a.cc:8
+  """
+
+test "a parameter of the user's type doesn't make a library's frame theirs" {
+  trace = priced_order.replace("at shop::", "at lib::").replace("lib::price", "shop::price")
+  condensed = condense(trace, cpp, ["shop::"])
+  expect condensed.text.lines() == trace.lines()[..2] + ["... 3 library frames"]
+  expect places_in(condensed) == ["shop::price(int) a.cc"]
+}
+
+test "a parameter of the user's type doesn't make a library folder above the project count" {
+  trace = each(priced_order, priced_order.replace("/vendor", ""))
+  condensed = condense(trace, cpp, ["shop::"], library_folders: ["vendor"])
+  expect condensed.text == trace and condensed.places.size == 4
+  expect condensed.group_key == "db1993732d64db42920d56500feab505"
+}
+
+// Library folders
+
 const no_price = """
   TypeError: no price
       at total (/srv/shop/cart.js:4:9)
@@ -169,83 +290,6 @@ test "a prefix keeps a Go package that's in a library folder" {
   frame = "acme.com/vendor/orm.Get()\n\t/srv/vendor/orm/a.go:1"
   prefix = each("acme.com/vendor", "acme.com/vendor/orm.", "/srv/vendor/")
   expect not is_dependency(frame, go, ["acme.com/", prefix])
-}
-
-const dotted_package = """
-  panic: x
-
-  goroutine 1 [running]:
-  main.boom()
-  \t/srv/shop/m.go:5 +0x38
-  acme.com/shop%2ev2.C(...)
-  \t/srv/shop/s.go:4
-  acme.com/shop%2ev2.B(...)
-  \t/srv/shop/s.go:3
-  acme.com/shop%2ev2.A(...)
-  \t/srv/shop/s.go:2
-  """
-
-test "a prefix matches a function as it's printed or with its escapes undone" {
-  prefix = each("acme.com/shop.v2", "acme.com/shop%2ev2")
-  condensed = condense(dotted_package, go, ["main.", prefix])
-  expect condensed.text == dotted_package
-  expect condensed.places.size == 4 and places_in(condensed)[0] == "acme.com/shop%2ev2.A s.go"
-  expect condensed.group_key == "351092c0081d1e57314007491c4f3309"
-
-  expect condense(dotted_package, go, ["main.", "acme.com/shop.v3"]).text.lines()
-    == dotted_package.lines()[..5] + ["... 3 library frames"]
-}
-
-const cpp = Format(["at <function> in <file>:<line>"])
-
-const priced_order = """
-  boom
-  at shop::price(int) in /opt/vendor/shop/a.cc:5
-  at shop::total(shop::Order) in /opt/vendor/shop/a.cc:6
-  at shop::bill(shop::Order) in /opt/vendor/shop/a.cc:7
-  at shop::pay(shop::Order) in /opt/vendor/shop/a.cc:8
-  """
-
-test "a parameter of the user's type doesn't make a library folder above the project count" {
-  trace = each(priced_order, priced_order.replace("/vendor", ""))
-  condensed = condense(trace, cpp, ["shop::"], library_folders: ["vendor"])
-  expect condensed.text == trace and condensed.places.size == 4
-  expect condensed.group_key == "db1993732d64db42920d56500feab505"
-}
-
-test "a parameter of the user's type doesn't make a library's frame theirs" {
-  trace = priced_order.replace("at shop::", "at lib::").replace("lib::price", "shop::price")
-  condensed = condense(trace, cpp, ["shop::"])
-  expect condensed.text.lines() == trace.lines()[..2] + ["... 3 library frames"]
-  expect places_in(condensed) == ["shop::price(int) a.cc"]
-}
-
-test "a path in parentheses is still the user's in a format of their own" {
-  (source, frame, prefix) = each(
-    ("at <function> (<file>:<line>)", "at adds (twice) (/srv/a.js:1)", "/srv/"),
-    ("at <function> (<file>:<line>)", "at adds (twice) (cart.js:1)", "cart"),
-    ("at <function> (<file>:<line>)", "at a < b (app (old)/a.js:1)", "app (old)/"),
-    ("at <function> (<file>:<line>)", "at f (1) intro/a.js:1)", "1) intro/"),
-    ("at <function>", "at a.B.c(Shop.java:3)", "Shop."),
-    ("at <function>", "at f(int) (bin/shop+0x1d)", "bin/"),
-    ("at <function> <detail>", "at f with(/srv/shop+0x1d)", "/srv/"),
-  )
-
-  format = Format([source])
-  expect is_own(frame, format, [prefix])
-  expect not is_own(frame, format, ["other"])
-}
-
-test "only a frame's last detail is searched for a path" {
-  format = Format(["<function> <detail>\n<file>:<line>[ from<detail>]"])
-  (frame, is_users) = each(
-    ("f (/lib/a)\na:1 from (/srv/a)", true),
-    ("f (/srv/a)\na:1", true),
-    ("f (/srv/a)\na:1 from (/lib/a)", false),
-    ("f (/srv/a)\na:1 from", false),
-  )
-
-  expect is_own(frame, format, ["/srv/"]) == is_users
 }
 
 test "a package that's only named for a library folder needs the project's folder to survive a move" {

@@ -67,3 +67,22 @@ test "frames that differ in the detail on their first line don't repeat each oth
   expect condense(same, two_details, ["f"]).text
     == "boom\nf int\nx.c:1 app\n... 2 frames repeating the 1 above"
 }
+
+test "calls from different columns of a line don't repeat each other" {
+  trace = "Error\nat f (/a.js:1:1)\nat f (/a.js:1:2)\nat f (/a.js:1:3)\nat f (/a.js:1:4)\n"
+  expect condense(trace, condenser.node, ["/a.js"]).text == trace
+}
+
+// Node 22 printed these, for functions that `new Function` made on lines 1, 2 and 3.
+test "functions that were made in different places don't repeat each other" {
+  evals =
+    [3, 2, 1].map(line => "at eval (eval at <anonymous> (/srv/a.js:{line}:14), <anonymous>:3:8)")
+  trace = "Error\n{evals.join("\n")}"
+  expect condense(trace, condenser.node, ["/srv/"]).text == trace
+}
+
+test "different lambdas of a class don't repeat each other" {
+  lambdas = [30, 31, 32].map(id => "at a.B$$Lambda${id}/0x00007fc17c0{id}a08.run(Unknown Source)")
+  trace = "Error\n{lambdas.join("\n")}"
+  expect condense(trace, condenser.java, ["a."]).text == trace
+}
