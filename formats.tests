@@ -1,16 +1,8 @@
 // How the built-in formats read frames, and what becomes of a real trace in each.
 
-import ./condenser
+import ./tests/helpers { folds_of }
 import ./tests/real_traces {
-  go_recovered_trace, go_trace, java_frameless_trace, java_trace, node_trace, python_group_trace,
-  python_overflow_trace, python_trace,
-}
-
-// The number of frames, and then the folds' lines.
-fn folds_of(trace: [u8], format: Format, own: Str) -> List<Text> {
-  condensed = condenser.condense(trace.utf8_lossy(), format, [own])
-  folds = condensed.pieces.filter(piece => piece.kind is :fold(_))
-  ["{condensed.frame_count} frames"] + folds.map(piece => "{piece.text.trim_end()}")
+  go_trace, java_trace, node_trace, python_group_trace, python_overflow_trace, python_trace,
 }
 
 fn error_types(trace: [u8], format: Format) -> List<Text> {
@@ -77,13 +69,6 @@ test "what a runtime puts around a name doesn't hide it from a prefix" {
   expect place_of("main.(*T).f(\{0x1, 0x2})\n\tC:/a.go:5 +0x65", go) == "main.(*T).f|C:/a.go|5"
 }
 
-test "messages that resemble frames aren't taken for them" {
-  jackson = ` at [Source: (String)"x"; line: 1, column: 2] (through reference chain: A["b"])`
-  expect place_of(jackson, java) is none
-  expect place_of("at least 3 items (got 2)", each(java, node)) is none
-  expect place_of("panic: main.Code(5)\n\ngoroutine 1 [running]:", go) is none
-}
-
 // Users store signatures, so each way of printing a frame has to go on being read as it is today.
 test "the rarer ways of printing a frame are read" {
   expect place_of("at a.B.c(Unknown Source)", java) == "a.B.c||"
@@ -103,56 +88,14 @@ test "the rarer ways of printing a frame are read" {
   expect place_of("at REPL1:1:5", node) == "|REPL1|1"
 }
 
+test "messages that resemble frames aren't taken for them" {
+  jackson = ` at [Source: (String)"x"; line: 1, column: 2] (through reference chain: A["b"])`
+  expect place_of(jackson, java) is none
+  expect place_of("at least 3 items (got 2)", each(java, node)) is none
+  expect place_of("panic: main.Code(5)\n\ngoroutine 1 [running]:", go) is none
+}
+
 test "an error's type may have underscores" {
   expect layout.error_type(python, "_csv.Error: bad line") == "_csv.Error"
   expect layout.error_type(python, "my_shop.NoStock") == "my_shop.NoStock"
-}
-
-test "the frame where a Go panic arose is shown below the handler that printed it" {
-  short = condenser.condense(go_recovered_trace.utf8_lossy(), go, ["main."]).text
-  expect short.contains("bytes.(*Buffer).Write(")
-  expect folds_of(go_recovered_trace, go, "main.") == ["9 frames", "... 4 library frames"]
-}
-
-test "the frame where a Java cause arose is shown, even if only its wrapper lists it" {
-  short = condenser.condense(java_frameless_trace.utf8_lossy(), java, ["W.main"], 2).text
-  expect short.contains("\tat W.read(W.java:2)\n\t... 2 library frames\n")
-}
-
-const map_writers = """
-  lib.store(...)
-  \tlib/l.go:5
-  lib.put(...)
-  \tlib/l.go:6
-  lib.add(...)
-  \tlib/l.go:7
-  lib.Set(...)
-  \tlib/l.go:8
-  """
-
-const fatal_heading = "fatal error: concurrent map writes\n\ngoroutine 7 [running]:\n"
-const fatal_call = "(\{0x4afa70?, 0x0?})\n\truntime/panic.go:1181 +0x18\n"
-
-test "the frame where a Go fatal error arose is shown" {
-  head = "{fatal_heading}internal/runtime/maps.fatal{fatal_call}"
-  condensed = condenser.condense("{head}{map_writers}", go, ["main."])
-  expect condensed.text == "{head}lib.store(...)\n\tlib/l.go:5\n... 3 library frames"
-  expect condensed.signature == "42b67f81e0b94cc3d3947a9f304dd96b"
-  expect condensed.group_key == "cceff6d774b44578654588670055fb56"
-}
-
-test "the frame where a Go panic arose is shown below the runtime's own frames" {
-  head = fatal_heading
-    + "panic(\{0x496cc0?, 0x54fe40?})\n\truntime/panic.go:879 +0x16f\n"
-    + "runtime.mapassign_fast64(0x1?, 0x2?, 0x3?)\n"
-    + "\tinternal/runtime/maps/runtime_fast64.go:198 +0x359\n"
-
-  expect condenser.condense("{head}{map_writers}", go, ["main."]).text
-    == "{head}lib.store(...)\n\tlib/l.go:5\n... 3 library frames"
-}
-
-test "no error arose in a Go frame that only waits in the runtime" {
-  head = "{fatal_heading}runtime.gopark{fatal_call}"
-  expect condenser.condense("{head}{map_writers}", go, ["main."]).text
-    == "{head}... 4 library frames"
 }

@@ -71,39 +71,3 @@ test "a pattern for omissions has to name the count" {
     ..,
   }
 }
-
-// The lines are given innermost first.
-fn buried_lines(lines: [Str], order: Order) -> List<Text> {
-  format = Format(["at <function>"], order, raisers: ["raise<text>"], omissions: ["<count> more"])
-  page = (if order == :innermost_first { copy lines } else { lines.reversed() }).join("\n")
-  entries_of(format, page)
-    .filter(entry => entry.is_buried_origin)
-    .map(entry => "{entry.text.trim()}")
-}
-
-test "an error arose in the frame that called the raisers" {
-  expect buried_lines(
-    ["at a", "at raise", "at raise_more", "at b", "at c", "at raise", "E", "at d"],
-    each(Order.all),
-  ) == ["at b"]
-}
-
-test "a fatal error arose in the next frame that isn't the runtime's" {
-  order = each(Order.all)
-  format = Format(["at <function>"], order, fatals: ["die"], runtime_prefixes: ["vm."])
-  lines: List<Str> = ["at a", "at die", "at vm.b", "at c", "at d", "at die", "at vm.b", "E", "at f"]
-  page = (if order == :innermost_first { copy lines } else { lines.reversed() }).join("\n")
-  expect entries_of(format, page)
-      .filter(entry => entry.is_buried_origin)
-      .map(entry => entry.text.trim())
-    == ["at c"]
-}
-
-test "an error that lists no frames arose at the depth that it omits" {
-  wrappers: List<Str> = ["E", "at a", "at b", "at c", "F", "at d", "at e", "at f", "2 more", "G"]
-  order = each(Order.all)
-  expect buried_lines(wrappers + ["2 more"], order) == ["at b"]
-  expect buried_lines(wrappers + ["4 more"], order) == ["at e"]
-  expect buried_lines(wrappers + [each("0 more", "6 more", "99999999999999999999 more")], order)
-    .is_empty()
-}

@@ -33,3 +33,10 @@ pub fn is_dependency(
   expect is_own(frame, format, prefixes)
   not is_own(frame, format, prefixes, library_folders)
 }
+
+// The number of frames, and then the folds' lines.
+pub fn folds_of(trace: [u8], format: Format, own: Str) -> List<Text> {
+  condensed = condense(trace.utf8_lossy(), format, [own])
+  folds = condensed.pieces.filter(piece => piece.kind is :fold(_))
+  ["{condensed.frame_count} frames"] + folds.map(piece => "{piece.text.trim_end()}")
+}
