@@ -173,10 +173,14 @@ fn Format.role_of(self, entry: Entry) -> Role {
 
 fn Format.call_of(self, function: Str) -> Call {
   is_raiser = @raisers.any(raiser => raiser.read(function) is not none)
+  is_fatal = @fatals.any(name => name == function)
+
+  // With no prefixes, the next frame outside the runtime is simply the caller, even one that's a
+  // raiser too. A format that only names raisers would then show every raiser in a chain.
+  knows_runtime = not @runtime_prefixes.is_empty()
   Call {
     is_raiser,
-    blames_runtime_caller: @fatals.any(name => name == function)
-      or (is_raiser and not @runtime_prefixes.is_empty()),
+    raises_past_runtime: is_fatal or (is_raiser and knows_runtime),
     is_runtime: @runtime_prefixes.any(prefix => function.starts_with(prefix)),
   }
 }
