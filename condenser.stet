@@ -10,7 +10,7 @@ must terminate
 part proofs/condenser
 
 import ./folding
-import ./formats
+import ./runtimes
 import ./group_rules
 import ./grouping
 import ./layout
@@ -32,10 +32,10 @@ pub type Place = places.Place
 pub type Reason = folding.Reason
 pub type RunLength = folding.RunLength
 
-pub const java: Format = formats.java
-pub const python: Format = formats.python
-pub const node: Format = formats.node
-pub const go: Format = formats.go
+pub const java: Format = runtimes.java
+pub const python: Format = runtimes.python
+pub const node: Format = runtimes.node
+pub const go: Format = runtimes.go
 
 pub data Condensed {
   text: Text,  // The short trace, which is the pieces' texts put together.

@@ -10,7 +10,7 @@ fn error_types(trace: [u8], format: Format) -> List<Text> {
   text.lines().filter_map(line => layout.error_type(format, line).map(name => "{name}"))
 }
 
-fn place_of(frame: Str, format: Format) -> Text? {
+fn site_of(frame: Str, format: Format) -> Text? {
   entries = layout.entries_of(format, frame)
   site = try entries[0].site
   "{site.function}|{site.file}|{site.line}"
@@ -55,44 +55,44 @@ test "a Go panic" {
 }
 
 test "what a runtime puts around a name doesn't hide it from a prefix" {
-  expect place_of("at {each("app//", "shop@1.0/", "app/shop/")}a.B.c(B.java:3)", java)
+  expect site_of("at {each("app//", "shop@1.0/", "app/shop/")}a.B.c(B.java:3)", java)
     == "a.B.c|B.java|3"
 
-  expect place_of("at a.B.c(B.java:3) {each("~[classes/:na]", "[shop-1.jar:1]")}", java)
+  expect site_of("at a.B.c(B.java:3) {each("~[classes/:na]", "[shop-1.jar:1]")}", java)
     == "a.B.c|B.java|3"
 
-  expect place_of("at a.B$$Lambda$14/0x0000000800c01.run(Unknown Source)", java) == "a.B||"
-  expect place_of("at a.B.adds two items(B.kt:3)", java) == "a.B.adds two items|B.kt|3"
-  expect place_of("at async Cart.add (file:///srv/a.mjs:3:9)", node) == "Cart.add|/srv/a.mjs|3"
-  expect place_of("at async file:///srv/a.mjs:3:9", node) == "|/srv/a.mjs|3"
-  expect place_of("at eval (eval at f (/a.js:2:45), <anonymous>:1:6)", node) == "eval|/a.js|1"
-  expect place_of("main.(*T).f(\{0x1, 0x2})\n\tC:/a.go:5 +0x65", go) == "main.(*T).f|C:/a.go|5"
+  expect site_of("at a.B$$Lambda$14/0x0000000800c01.run(Unknown Source)", java) == "a.B||"
+  expect site_of("at a.B.adds two items(B.kt:3)", java) == "a.B.adds two items|B.kt|3"
+  expect site_of("at async Cart.add (file:///srv/a.mjs:3:9)", node) == "Cart.add|/srv/a.mjs|3"
+  expect site_of("at async file:///srv/a.mjs:3:9", node) == "|/srv/a.mjs|3"
+  expect site_of("at eval (eval at f (/a.js:2:45), <anonymous>:1:6)", node) == "eval|/a.js|1"
+  expect site_of("main.(*T).f(\{0x1, 0x2})\n\tC:/a.go:5 +0x65", go) == "main.(*T).f|C:/a.go|5"
 }
 
 // Users store signatures, so each way of printing a frame has to go on being read as it is today.
 test "the rarer ways of printing a frame are read" {
-  expect place_of("at a.B.c(Unknown Source)", java) == "a.B.c||"
-  expect place_of("at a.B.c({each("B.java", "B.kt")})", java) == "a.B.c|B|"
-  expect place_of("at a.B$$Proxy.c(<generated>)", java) == "a.B$$Proxy.c||"
-  expect place_of(`File "/srv/a.py", line 3`, python) == "|/srv/a.py|3"
-  expect place_of("at async Promise.all (index 2)", node) == "Promise.all||"
-  expect place_of("at eval (eval at f (file:///a.mjs:2:45), <anonymous>:1:6)", node)
+  expect site_of("at a.B.c(Unknown Source)", java) == "a.B.c||"
+  expect site_of("at a.B.c({each("B.java", "B.kt")})", java) == "a.B.c|B|"
+  expect site_of("at a.B$$Proxy.c(<generated>)", java) == "a.B$$Proxy.c||"
+  expect site_of(`File "/srv/a.py", line 3`, python) == "|/srv/a.py|3"
+  expect site_of("at async Promise.all (index 2)", node) == "Promise.all||"
+  expect site_of("at eval (eval at f (file:///a.mjs:2:45), <anonymous>:1:6)", node)
     == "eval|/a.mjs|1"
-  expect place_of("at adds (twice) (/a.js:10:26)", node) == "adds|twice) (/a.js|10"
-  expect place_of("created by main.run\n\t/a.go:9 +0x1a", go) == "main.run|/a.go|9"
-  expect place_of("main.f()\n\t/a.go:4 {each("fp=0x1 sp=0x2 pc=0x3", "pc=0x3")}", go)
+  expect site_of("at adds (twice) (/a.js:10:26)", node) == "adds|twice) (/a.js|10"
+  expect site_of("created by main.run\n\t/a.go:9 +0x1a", go) == "main.run|/a.go|9"
+  expect site_of("main.f()\n\t/a.go:4 {each("fp=0x1 sp=0x2 pc=0x3", "pc=0x3")}", go)
     == "main.f|/a.go|4"
-  expect place_of("type:.eq.struct \{ x int }(0x1)\n\t<autogenerated>:1 +0x30", go)
+  expect site_of("type:.eq.struct \{ x int }(0x1)\n\t<autogenerated>:1 +0x30", go)
     == "type:.eq.struct \{ x int }|<autogenerated>|1"
-  expect place_of("at a.B.c (B.java:3)", java) == "a.B.c |B.java|3"
-  expect place_of("at REPL1:1:5", node) == "|REPL1|1"
+  expect site_of("at a.B.c (B.java:3)", java) == "a.B.c |B.java|3"
+  expect site_of("at REPL1:1:5", node) == "|REPL1|1"
 }
 
 test "messages that resemble frames aren't taken for them" {
   jackson = ` at [Source: (String)"x"; line: 1, column: 2] (through reference chain: A["b"])`
-  expect place_of(jackson, java) is none
-  expect place_of("at least 3 items (got 2)", each(java, node)) is none
-  expect place_of("panic: main.Code(5)\n\ngoroutine 1 [running]:", go) is none
+  expect site_of(jackson, java) is none
+  expect site_of("at least 3 items (got 2)", each(java, node)) is none
+  expect site_of("panic: main.Code(5)\n\ngoroutine 1 [running]:", go) is none
 }
 
 test "an error's type may have underscores" {

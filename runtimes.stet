@@ -10,7 +10,7 @@ import ./layout { Format }
 const java_start = "at [<longest_text>/]<function>"
 const java_end = `[ [~]\[<text>\]]`
 
-const java_places: [Str] = [
+const java_positions: [Str] = [
   "<file>:<line>",
   "Native Method",
   "Unknown Source",
@@ -21,9 +21,9 @@ const java_places: [Str] = [
 
 fn java_frames() -> List<Text> {
   var frames: List<Text> = ["{java_start}$$Lambda<detail>(Unknown Source){java_end}"]
-  for place in java_places {
-    frames.push("{java_start}/0x0000<detail>({place}){java_end}")
-    frames.push("{java_start}({place}){java_end}")
+  for position in java_positions {
+    frames.push("{java_start}/0x0000<detail>({position}){java_end}")
+    frames.push("{java_start}({position}){java_end}")
   }
 
   frames
@@ -71,15 +71,15 @@ pub const node = Format(
   possible_errors: [node_error + ":"],
 )
 
-const go_place = "\n<file>:<line>[ +0x<text>][ fp=<text>][ pc=<text>]"
+const go_position = "\n<file>:<line>[ +0x<text>][ fp=<text>][ pc=<text>]"
 
 pub const go = Format(
   [
-    "<function>(<arguments>)" + go_place,
-    "created by <function>[ in goroutine <number>]" + go_place,
+    "<function>(<arguments>)" + go_position,
+    "created by <function>[ in goroutine <number>]" + go_position,
   ],
   // Words and a remark, and then a line that ends in a time or a port. The few functions with a
-  // space in their name are the compiler's, and their place is followed by an offset.
+  // space in their name are the compiler's, and their position is followed by an offset.
   messages: ["<text> <text>(<arguments>)\n<text>:<number>"],
   raisers: [
     "panic",
