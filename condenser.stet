@@ -10,19 +10,20 @@ must terminate
 part proofs/condenser
 
 import ./folding
-import ./runtimes
+import ./format
 import ./group_rules
 import ./grouping
 import ./layout
+import ./ownership { Project }
 import ./pattern
 import ./pieces
 import ./places
-import ./ownership { Project }
 import ./promises
+import ./runtimes
 import ./signature
 
-pub type Format = layout.Format
-pub type Order = layout.Order
+pub type Format = format.Format
+pub type Order = format.Order
 pub type BadPattern = pattern.BadPattern
 pub type Problem = pattern.Problem
 pub type Piece = pieces.Piece

@@ -3,7 +3,8 @@
 //
 // The entries are in the order of the page.
 
-import ./layout { Entry, Order }
+import ./format { Order }
+import ./layout { Entry }
 import ./places { Place, place_of }
 import ./ownership { Project }
 import ./promises { is_own }

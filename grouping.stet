@@ -7,10 +7,11 @@ part proofs/grouping
 
 import codec
 import sha256 { Sha256 }
+import ./format { Order }
 import ./group_rules {
   comes_up, comes_up_twice, has_type, is_kept_place, names_error, names_lowercase,
 }
-import ./layout { Entry, Order, is_named_as_error }
+import ./layout { Entry, is_named_as_error }
 import ./ownership { Project }
 import ./places { Place, place_of }
 import ./promises

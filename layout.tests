@@ -47,27 +47,8 @@ test "a line that a pattern for messages matches isn't a source line" {
   expect outline(format, "in f\n  f()\n  in time\n") == ["f=in f\n  f()\n", "  in time\n"]
 }
 
-test "a frame pattern has to name a function or a file" {
-  expect Format([each("", "at <text>:<line>")]) fails BadPattern { problem: :names_no_code, .. }
-}
-
 test "the entries make up the trace" (trace: Text, has_source_lines: Bool) {
   format =
     Format(["<function>:<line>\n<file>", "<function> <text>"], has_source_lines: has_source_lines)
   expect entries_of(format, trace).map(entry => entry.text).join("") == trace
-}
-
-test "an error pattern has to name the error" {
-  expect Format(["at <file>"], errors: ["<text>"]) fails BadPattern { problem: :names_no_error, .. }
-  expect Format(["at <file>"], possible_errors: ["<text>"]) fails BadPattern {
-    problem: :names_no_error,
-    ..,
-  }
-}
-
-test "a pattern for omissions has to name the count" {
-  expect Format(["at <file>"], omissions: ["<number> more"]) fails BadPattern {
-    problem: :names_no_count,
-    ..,
-  }
 }

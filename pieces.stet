@@ -1,7 +1,9 @@
 // Turns entries and their fates into the pieces of the short trace.
 
 import ./folding { Fate, Reason }
-import ./layout { Entry, Order, margin_of }
+import ./format { Order }
+import ./layout { Entry }
+import ./lines { margin_of }
 
 // A part of the short trace. The text has its line ends.
 pub data Piece { text: Text, kind: Kind }

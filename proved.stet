@@ -3,11 +3,12 @@
 part proofs/proved
 
 import ./condenser { Format, RunLength, condense }
+import ./format { Order }
 import ./group_rules {
   comes_up, comes_up_twice, counts_for, gives_type, has_type, in_one_stretch, is_kept_place,
 }
 import ./grouping { crashed_thread }
-import ./layout { Entry, Order, entries_of }
+import ./layout { Entry, entries_of }
 import ./places { Place, place_of }
 import ./ownership { Project }
 import ./promises { is_own }

@@ -3,7 +3,7 @@
 // The patterns are narrow on purpose. A frame that they miss is kept like a message, but a message
 // that they took for a frame could be folded away.
 
-import ./layout { Format }
+import ./format { Format }
 
 // A class loader and a module may come before the class, and Logback adds the jar at the end. The
 // name of a lambda or of any other hidden class has an address in it.

@@ -4,6 +4,7 @@ import ./tests/helpers { folds_of }
 import ./tests/real_traces {
   go_trace, java_trace, node_trace, python_group_trace, python_overflow_trace, python_trace,
 }
+import ./layout
 
 fn error_types(trace: [u8], format: Format) -> List<Text> {
   text = trace.utf8_lossy()

@@ -4,7 +4,8 @@
 
 import codec
 import sha256 { Sha256 }
-import ./layout { Entry, Order }
+import ./format { Order }
+import ./layout { Entry }
 
 const signature_bytes = 16
 
