@@ -11,7 +11,8 @@ import ./format { Order }
 import ./group_rules {
   comes_up, comes_up_twice, has_type, is_kept_place, names_error, names_lowercase,
 }
-import ./layout { Entry, is_named_as_error }
+import ./layout { Entry }
+import ./messages { is_named_as_error }
 import ./ownership { Project }
 import ./places { Place, place_of }
 import ./promises

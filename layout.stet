@@ -2,7 +2,8 @@
 
 import ./format { Format, LinesPattern }
 import ./lines { content_of, is_line_end, line_end, margin_of }
-import ./origins { Call, Role }
+import ./messages
+import ./origins
 import ./pattern { Fields }
 
 // Two frames repeat each other if their sites are equal.
@@ -53,55 +54,16 @@ pub fn entries_of(format: Format, trace: Str) -> List<Entry> {
     entries.push(Entry {
       text,
       site,
-      error: if site is none { error_type(format, text) } else { none },
-      is_heading: site is none and is_heading(format, text),
-      tells_of_overflow: site is none and format.overflows.any(words => text.contains(words)),
+      error: if site is none { messages.error_type(format, text) } else { none },
+      is_heading: site is none and messages.is_heading(format, text),
+      tells_of_overflow: site is none and messages.tells_of_overflow(format, text),
     })
 
     start = end
   }
 
-  for at, is_buried in buried_origins(format, entries) { entries[at].is_buried_origin = is_buried }
+  for at, is_buried in origins.buried(format, entries) { entries[at].is_buried_origin = is_buried }
   entries
-}
-
-fn buried_origins(format: Format, entries: [Entry]) -> List<Bool> {
-  claim result.size == entries.size
-
-  roles = entries.map(entry => role_of(format, entry))
-  match format.order {
-    :innermost_first => origins.buried(roles)
-    :innermost_last => origins.buried(roles.reversed()).reversed()
-  }
-}
-
-fn role_of(format: Format, entry: Entry) -> Role {
-  if entry.site is some(site) { return :frame(call_of(format, site.function)) }
-
-  for omission in format.omissions {
-    fields = omission.read(content_of(entry.text)) else continue
-
-    // No trace is deep enough for a count that doesn't fit.
-    if fields.count.to_int() is some(number) and Size.of(number) is some(count) {
-      return :omission(count)
-    }
-  }
-
-  :message
-}
-
-fn call_of(format: Format, function: Str) -> Call {
-  is_raiser = format.raisers.any(raiser => raiser.read(function) is not none)
-  is_fatal = format.fatals.any(name => name == function)
-
-  // With no prefixes, the next frame outside the runtime is simply the caller, even one that's a
-  // raiser too. A format that only names raisers would then show every raiser in a chain.
-  knows_runtime = not format.runtime_prefixes.is_empty()
-  Call {
-    is_raiser,
-    raises_past_runtime: is_fatal or (is_raiser and knows_runtime),
-    is_runtime: format.runtime_prefixes.any(prefix => function.starts_with(prefix)),
-  }
 }
 
 // Returns the site of the frame that begins at `start`, if any, and where the entry ends.
@@ -165,28 +127,4 @@ fn read_lines(pattern: LinesPattern, trace: Str, start: Size) -> (Site, Size)? {
 
   Fields { function, file, line, column, .. } = fields
   (Site { function, file, line, column, detail, details }, end)
-}
-
-// The type of error that a line of a message names, if any.
-pub fn error_type(format: Format, line: Str) -> Str? {
-  from line
-
-  for error in format.errors {
-    if error.read(content_of(line)) is some(fields) { return fields.error }
-  }
-
-  for error in format.possible_errors {
-    fields = error.read(content_of(line)) else continue
-    if is_named_as_error(fields.error) { return fields.error }
-  }
-
-  none
-}
-
-pub fn is_named_as_error(name: Str) -> Bool {
-  name.ends_with("Error") or name.ends_with("Exception")
-}
-
-fn is_heading(format: Format, line: Str) -> Bool {
-  format.headings.any(heading => heading.read(content_of(line)) is not none)
 }

@@ -1,19 +1,63 @@
 // Finds the frames where an error arose that aren't the innermost of their run.
 
-// What a line or a frame says about that.
-pub type Role =
+import ./format { Format }
+import ./layout { Entry }
+import ./lines { content_of }
+
+// What a line or a frame says about where an error arose.
+type Role =
   | frame(Call)
   | message
   | omission(Size)  // It stands for this many outermost frames, which the error's wrapper has too.
 
-pub data Call {
+data Call {
   is_raiser: Bool,            // It raises an error for its caller, as Go's `panic` does.
   raises_past_runtime: Bool,  // It raises one for the next frame that isn't the runtime's.
   is_runtime: Bool,
 }
 
-// Says of each entry whether it's such a frame. The roles run from the innermost frame outward.
-pub fn buried(roles: [Role]) -> List<Bool> {
+// Says of each entry, in the order of the page, whether it's such a frame.
+pub fn buried(format: Format, entries: [Entry]) -> List<Bool> {
+  claim result.size == entries.size
+
+  roles = entries.map(entry => role_of(format, entry))
+  match format.order {
+    :innermost_first => buried_among(roles)
+    :innermost_last => buried_among(roles.reversed()).reversed()
+  }
+}
+
+fn role_of(format: Format, entry: Entry) -> Role {
+  if entry.site is some(site) { return :frame(call_of(format, site.function)) }
+
+  for omission in format.omissions {
+    fields = omission.read(content_of(entry.text)) else continue
+
+    // No trace is deep enough for a count that doesn't fit.
+    if fields.count.to_int() is some(number) and Size.of(number) is some(count) {
+      return :omission(count)
+    }
+  }
+
+  :message
+}
+
+fn call_of(format: Format, function: Str) -> Call {
+  is_raiser = format.raisers.any(raiser => raiser.read(function) is not none)
+  is_fatal = format.fatals.any(name => name == function)
+
+  // With no prefixes, the next frame outside the runtime is simply the caller, even one that's a
+  // raiser too. A format that only names raisers would then show every raiser in a chain.
+  knows_runtime = not format.runtime_prefixes.is_empty()
+  Call {
+    is_raiser,
+    raises_past_runtime: is_fatal or (is_raiser and knows_runtime),
+    is_runtime: format.runtime_prefixes.any(prefix => function.starts_with(prefix)),
+  }
+}
+
+// Here and below, the roles run from the innermost frame outward.
+fn buried_among(roles: [Role]) -> List<Bool> {
   claim result.size == roles.size
 
   var is_buried = List.filled(roles.size, false)

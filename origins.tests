@@ -1,4 +1,4 @@
-import ./condenser { Format, Order, condense, go, java }
+import ./condenser { Order, condense, go, java }
 import ./layout { entries_of }
 import ./tests/helpers { folds_of }
 import ./tests/real_traces { go_recovered_trace, java_frameless_trace }

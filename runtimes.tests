@@ -5,10 +5,11 @@ import ./tests/real_traces {
   go_trace, java_trace, node_trace, python_group_trace, python_overflow_trace, python_trace,
 }
 import ./layout
+import ./messages
 
 fn error_types(trace: [u8], format: Format) -> List<Text> {
   text = trace.utf8_lossy()
-  text.lines().filter_map(line => layout.error_type(format, line).map(name => "{name}"))
+  text.lines().filter_map(line => messages.error_type(format, line).map(name => "{name}"))
 }
 
 fn site_of(frame: Str, format: Format) -> Text? {
@@ -97,6 +98,6 @@ test "messages that resemble frames aren't taken for them" {
 }
 
 test "an error's type may have underscores" {
-  expect layout.error_type(python, "_csv.Error: bad line") == "_csv.Error"
-  expect layout.error_type(python, "my_shop.NoStock") == "my_shop.NoStock"
+  expect messages.error_type(python, "_csv.Error: bad line") == "_csv.Error"
+  expect messages.error_type(python, "my_shop.NoStock") == "my_shop.NoStock"
 }
