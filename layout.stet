@@ -14,10 +14,10 @@ pub data Site {
   column: Str,
 
   // The last detail. A path is looked for in this one alone, or keys that users store would change.
-  detail: Str,
+  detail_for_paths: Str,
 
   // Each detail that isn't empty, and which of the frame's lines it's on.
-  details: List<(Size, Str)> = [],
+  details_for_repeats: List<(Size, Str)> = [],
 }
 
 // A frame, which has a site, or one line of anything else, which is called a message. The text has
@@ -115,16 +115,18 @@ fn read_lines(pattern: LinesPattern, trace: Str, start: Size) -> (Site, Size)? {
   claim if result is some(found) { start < found.1 <= trace.size }
   claim if result is some(found) { is_line_end(trace, found.1) }
 
-  var fields = Fields {}, detail: Str = "", details = List<(Size, Str)>(), end = start
+  var fields = Fields {}, end = start
+  var detail_for_paths: Str = "", details_for_repeats = List<(Size, Str)>()
   for index, line_pattern in pattern.lines {
     if end == trace.size { return none }
     line_start = end
     end = line_end(trace, line_start)
     fields = try line_pattern.read(content_of(trace[line_start..end]), fields)
     detail = fields.detail.take() else continue
-    if not detail.is_empty() { details.push((index, detail)) }
+    detail_for_paths = detail
+    if not detail.is_empty() { details_for_repeats.push((index, detail)) }
   }
 
   Fields { function, file, line, column, .. } = fields
-  (Site { function, file, line, column, detail, details }, end)
+  (Site { function, file, line, column, detail_for_paths, details_for_repeats }, end)
 }

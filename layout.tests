@@ -20,7 +20,7 @@ test "a frame of several lines needs all of them" {
   format = Format(["<function>()\n  <file>:<line>"])
   expect outline(format, "bad()\nf()\n\ta.go:1\ng()") == ["bad()\n", "f=f()\n\ta.go:1\n", "g()"]
   expect entries_of(format, "f()\n\ta.go:1")[0].site
-    == Site { function: "f", file: "a.go", line: "1", column: "", detail: "" }
+    == Site { function: "f", file: "a.go", line: "1", column: "", detail_for_paths: "" }
 }
 
 test "source lines belong to their frame only if the format has them" {

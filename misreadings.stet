@@ -27,7 +27,7 @@ pub data PathParts { lead: Str, file: Str, detail: Str }
 pub fn path_parts_of(site: Site) -> PathParts {
   from site
 
-  Site { function, file, detail, .. } = site
+  Site { function, file, detail_for_paths: detail, .. } = site
   lead = after_parameters(function)
   PathParts {
     lead,
@@ -53,7 +53,7 @@ fn rejoined(lead: Str, path: Str) -> Text { "{lead} ({path}" }
 pub fn path_has_prefix(site: Site, prefixes: [Str]) -> Bool {
   if not (site.function.has('(')
       or site.file.has('(')
-      or site.detail.has('(')
+      or site.detail_for_paths.has('(')
       or site.file.has('%')) {
     return prefixes.any(prefix => site.file.starts_with(prefix))
   }
@@ -113,6 +113,6 @@ const eval_detail = Pattern(`<longest_text>/<file>:<number>:<number>)<text>, \<a
 pub fn repaired_file(site: Site) -> Str {
   from site
 
-  if site.detail.is_empty() or not site.file.has('/') { return site.file }
-  eval_detail.read(site.detail)?.file else site.file
+  if site.detail_for_paths.is_empty() or not site.file.has('/') { return site.file }
+  eval_detail.read(site.detail_for_paths)?.file else site.file
 }

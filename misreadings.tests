@@ -5,7 +5,7 @@ import ./condenser
 fn site_with(file: Str, detail: Str) -> Site {
   from file, detail
 
-  Site { function: "f", file, line: "1", column: "", detail }
+  Site { function: "f", file, line: "1", column: "", detail_for_paths: detail }
 }
 
 // What's searched for library folders.

@@ -1,6 +1,6 @@
 fn place_at(function: Str, file: Str) -> Place {
   place_of(
-    Site { function, file, line: "7", column: "3", detail: "" },
+    Site { function, file, line: "7", column: "3", detail_for_paths: "" },
     "at {function} ({file}:7:3)",
   )
 }

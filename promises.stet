@@ -27,7 +27,10 @@ spec fn names_function(prefix: Str, function: Str) -> Bool {
 spec fn holds_own_path(site: Site, prefixes: [Str]) -> Bool {
   PathParts { lead, file, detail } = path_parts_of(site)
   call = lead.bytes + " (" + file.bytes + "\n" + detail.bytes
-  if site.function.has('(') or site.file.has('(') or site.detail.has('(') or site.file.has('%') {
+  if site.function.has('(')
+      or site.file.has('(')
+      or site.detail_for_paths.has('(')
+      or site.file.has('%') {
     has_path(call, prefixes) or has_path(call.percent_decoded_leniently(false), prefixes)
   } else {
     prefixes.any(prefix => site.file.starts_with(prefix))

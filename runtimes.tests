@@ -1,11 +1,11 @@
 // How the built-in formats read frames, and what becomes of a real trace in each.
 
+import ./layout
+import ./messages
 import ./tests/helpers { folds_of }
 import ./tests/real_traces {
   go_trace, java_trace, node_trace, python_group_trace, python_overflow_trace, python_trace,
 }
-import ./layout
-import ./messages
 
 fn error_types(trace: [u8], format: Format) -> List<Text> {
   text = trace.utf8_lossy()
