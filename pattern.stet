@@ -3,6 +3,8 @@
 // A name in angle brackets is a hole, square brackets hold an optional part, and a backslash makes
 // the next character stand for itself.
 
+import hint
+
 // What the holes of a pattern matched. A field is empty if no hole filled it, but a detail, which
 // may be filled with no text, is none.
 pub data Fields {
@@ -185,37 +187,71 @@ const name_characters = ascii_set_where(c => c.is_letter() or c.is_digit() or c 
 fn Search.untried_ends(edit self, hole: Hole, index: Size, at: Size) -> (Int, Int)? {
   proved require index / steps_per_word < @tried.size and at <= @line.size
 
-  if hole is :function | :file | :detail | :text | :longest_text {
-    first_end = if hole is :function | :file { at + 1 } else { at }
-    var end = first_end
-    while end <= @line.size and @visit(index, end) { end += 1 }
-    return (first_end, end - 1)
+  // Inlining this into `matches` makes a Java trace take a sixth longer.
+  hint.no_inline()
+
+  end = match hole {
+    :function | :file => return @free_text_ends(index, at + 1)
+    :detail | :text | :longest_text => return @free_text_ends(index, at)
+    :line | :column | :count | :number => try @number_end(index, at)
+    :nonzero => try @nonzero_end(index, at)
+    :error => try @name_end(index, at)
+    :arguments => try @run_end(index, at, byte => byte is not '(' | ')')
   }
 
-  // A name can't begin with a digit, or the hour in a log's "12:00:05" would pass for one.
-  if hole == :error and not name_starts.has(try @line.get(at)) { return none }
+  (end, end)
+}
 
-  var end = at, is_zero = hole == :nonzero
-  while end < @line.size and takes(hole, @line[end]) {
-    is_zero = is_zero and @line[end] == '0'
+fn Search.free_text_ends(edit self, index: Size, first_end: Size) -> (Int, Int)? {
+  proved require index / steps_per_word < @tried.size
 
-    // A <nonzero> that failed from the zeros of "100" may still match from the 1.
-    is_inner_zero = hole == :nonzero and not is_zero and @line[end] == '0'
-    if not is_inner_zero and not @visit(index, end) { return none }
+  var end = first_end
+  while end <= @line.size and @visit(index, end) { end += 1 }
+  (first_end, end - 1)
+}
+
+fn Search.number_end(edit self, index: Size, at: Size) -> Size? {
+  proved require index / steps_per_word < @tried.size
+
+  if not (try @line.get(at)).is_digit() { return none }
+  @run_end(index, at, byte => byte.is_digit())
+}
+
+// Takes any zeros, and then digits that begin with another. The zeros among those aren't visited,
+// since a hole that failed from the zeros of "100" may still match from the 1.
+fn Search.nonzero_end(edit self, index: Size, at: Size) -> Size? {
+  proved require index / steps_per_word < @tried.size
+
+  var end = try @run_end(index, at, byte => byte == '0')
+  if not (try @line.get(end)).is_digit() { return none }
+  while end < @line.size and @line[end].is_digit() {
+    if @line[end] != '0' and not @visit(index, end) { return none }
     end += 1
   }
 
-  if is_zero { return none }
-  if end > at or hole == :arguments { (end, end) } else { none }
+  end
 }
 
-fn takes(hole: Hole, byte: u8) -> Bool {
-  match hole {
-    :line | :column | :count | :number | :nonzero => byte.is_digit()
-    :error => name_characters.has(byte)
-    :arguments => byte is not '(' | ')'
-    :function | :file | :detail | :text | :longest_text => true
+// A name can't begin with a digit, or the hour in a log's "12:00:05" would pass for one.
+fn Search.name_end(edit self, index: Size, at: Size) -> Size? {
+  proved require index / steps_per_word < @tried.size
+
+  if not name_starts.has(try @line.get(at)) { return none }
+  @run_end(index, at, byte => name_characters.has(byte))
+}
+
+// Returns where a run of the bytes that a hole takes ends. If the step has visited one of them, it
+// has already failed from that end, and this returns none.
+fn Search.run_end(edit self, index: Size, at: Size, takes: pure fn(u8) -> Bool) -> Size? {
+  proved require index / steps_per_word < @tried.size
+
+  var end = at
+  while end < @line.size and takes(@line[end]) {
+    if not @visit(index, end) { return none }
+    end += 1
   }
+
+  end
 }
 
 fn Fields.fill(edit self, hole: Hole, text: Str) {
