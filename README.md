@@ -1,43 +1,58 @@
 # condenser
-A Stet package that shortens stack traces. It folds recursion, long runs of library frames and tails
-that an error shares with its cause, and keeps your own code in view. It also gives each trace a
-signature that ignores line numbers, and a group key that also survives a deploy, for grouping
-reports of the same crash.
+A crash report can list thousands of frames when only a dozen matter. This Stet package shortens
+such a stack trace. It folds recursion, long runs of library frames and the tail that an error
+shares with its cause, and it keeps your own code in view. It also gives each trace a signature and
+a group key, so that you can group reports of the same crash.
 
-Add it with `stet add DIR local/condenser`, where DIR is this folder.
+It reads traces from Java, Python, Node and Go, and you can describe other formats yourself.
+
+## Shortening a trace
+Add the package with `stet add DIR local/condenser`, where DIR is this folder. Then call `condense`
+with a trace, its format and the prefixes of your own code:
 
 ```stet
-import io
 import local/condenser
 
+const trace = """
+  java.lang.IllegalStateException: no price
+      at com.acme.Shop.price(Shop.java:4)
+      at com.acme.Shop.total(Shop.java:9)
+      at com.acme.Shop.total(Shop.java:9)
+      at com.acme.Shop.total(Shop.java:9)
+      at org.web.Router.route(Router.java:51)
+      at org.web.Filter.apply(Filter.java:18)
+      at org.web.Server.run(Server.java:70)
+      at com.acme.Shop.main(Shop.java:13)
+  """
+
 fn main() {
-  trace = io.read_stdin().utf8_lossy()
   short = condenser.condense(trace, condenser.java, own: ["com.acme."])
   Console.print(short.text)
-  if short.group_key is some(key) { Console.print(key) }
+  if short.group_key is some(key) { Console.print("group key {key}") }
 }
 ```
 
-The 1,024 frames of a stack overflow come back as:
+That program prints:
 
-```
-Exception in thread "main" java.lang.StackOverflowError
-	at com.acme.Shop.b(Shop.java:10)
-	at com.acme.Shop.a(Shop.java:9)
-	... 1022 frames repeating the 2 above
+```text
+java.lang.IllegalStateException: no price
+    at com.acme.Shop.price(Shop.java:4)
+    at com.acme.Shop.total(Shop.java:9)
+    ... 2 frames repeating the 1 above
+    ... 3 library frames
+    at com.acme.Shop.main(Shop.java:13)
+group key 65b434b1d43bcfa66768de05f30698f6
 ```
 
-To try it on a trace, build the demo, which prints the signature and the key on standard error:
+To try a trace from a file, build the demo in this folder. It prints the short trace, and writes the
+signature and the key to standard error.
 
     stet build demo/main.stet -o tmp/demo
     tmp/demo java com.acme. < fixtures/java.txt
 
-It takes each library folder as `--library-folder=NAME`, anywhere among the prefixes.
-
 ## What you get
-`condense(trace, format, own, min_library_run = 3, library_folders = [])` accepts any text. A
-million frames take one to three seconds, and 350 to 600 MB, depending on how many differ. Any other
-line takes nearly as much memory as a frame, even a blank one.
+The full call is `condense(trace, format, own, min_library_run = 3, library_folders = [])`. It
+accepts any text, and returns these fields:
 
 | Field | What it holds |
 |-|-|
@@ -97,7 +112,8 @@ short = condenser.condense(trace, condenser.node, ["/srv/shop/"], library_folder
 
 A file that the project keeps in such a folder, at any depth, is a dependency's. Its frames are
 library frames, for folding and for the group key. So **giving names can change a key,** as changing
-prefixes can. It never changes the signature or `frame_count`.
+prefixes can. It never changes the signature or `frame_count`. The demo takes each name as
+`--library-folder=NAME`, anywhere among the prefixes.
 
 - A name matches the whole name of one folder, and case matters. Both `/` and `\` separate folders,
   so a name that has one matches nothing, and nor does an empty name. It doesn't match a file's own
