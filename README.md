@@ -64,6 +64,8 @@ accepts any text, and returns these fields:
 | `types` | The types of error that count, sorted by bytes, with no repeats. |
 | `places` | The places that count, each a `function` and a `file`, sorted by bytes in that order, with no repeats. |
 
+There are four kinds of fold:
+
 | A fold's line | `fold.reason` | What it hides |
 |-|-|-|
 | `... 12 library frames` | `:library` | At least `min_library_run` frames that aren't yours. |
@@ -71,30 +73,12 @@ accepts any text, and returns these fields:
 | `... 640 frames repeating ones above` | `:recursion` | Recursion in no fixed order, as in a tree. |
 | `... 7 frames shared with the trace below` | `:shared` | Outermost frames that the error's cause also has. |
 
-The frame where each error arose is shown, even if it's a library's. In `go`, that takes in the
-caller of `panic` or of the runtime's helpers for it. It also takes in the next frame whose function
-doesn't start with `runtime.` or `internal/runtime/`, going outward in the same run from one of
-those, or from `runtime.fatal`, `runtime.throw` or `internal/runtime/maps.fatal`. That rule misses
-an error that's raised by way of any other package: the frame that misused a mutex, for one, can be
-folded.
+Every line that isn't a frame is called a message, and is kept. The frame where each error arose is
+shown too, even if it's a library's. In Go, that includes the caller of `panic`, and the first frame
+outside the runtime after a panic or a fatal error.
 
 ## Your own code
-A frame is yours if its function or its file starts with one of the prefixes in `own`. Write a
-folder as it's named: Node's paths are also looked for with a URL's escapes undone, and after each
-`(` where a name or a folder has parentheses. On Windows, give both `C:\shop\` and `/C:/shop/`,
-since that's how an ES module's URL spells it.
-
-A function matches as it's printed or with its escapes undone, so `acme.com/shop.v2` matches Go's
-`acme.com/shop%2ev2.Pay`. Its place keeps the function as it's printed.
-
-The types of a function's parameters don't decide whose frame it is, so with the prefix `shop::`,
-`lib::f(shop::Order)` is a library's. So is `void shop::f(shop::Order)`, which starts with its
-return type, unless you give its folder as a prefix too. Telling a type from a path has limits:
-- A type is taken for a path if it comes right after ` (` and its first name has a `/`.
-- A pattern mustn't read the function's name as part of the file. For `void f(int) /a.cc:1`, write
-  `<function> /<file>:<line>`, and not `<function> <file>:<line>`.
-- A relative path with parentheses in its first folder can be taken for parameters, if the
-  function's name leaves a `(` or a `<` open, or is Node's `async` or `new`.
+A frame is yours if its function or its file starts with one of the prefixes in `own`.
 
 | Format | A typical prefix | Leave out of the prefix |
 |-|-|-|
@@ -102,6 +86,13 @@ return type, unless you give its folder as a prefix too. Telling a type from a p
 | `condenser.python` | `/srv/shop/src/` | |
 | `condenser.node` | `/srv/shop/src/` | `file://`, `async` and `new` |
 | `condenser.go` | `main.` or `acme.com/shop` | `created by` |
+
+Write a folder or a package as it's named, even if it has parentheses or the runtime prints it with
+escapes. For example, `acme.com/shop.v2` matches Go's `acme.com/shop%2ev2.Pay`. For Node on Windows,
+give both `C:\shop\` and `/C:/shop/`, since that's how an ES module's URL spells it.
+
+The types of a function's parameters don't decide whose frame it is, so with the prefix `shop::`,
+`lib::f(shop::Order)` is a library's.
 
 ### Installed dependencies
 If your project keeps its dependencies in its own folder, name the folders that hold them:
@@ -123,24 +114,24 @@ prefixes can. It never changes the signature or `frame_count`. The demo takes ea
   still yours. The longest prefix decides: add `/srv/shop/node_modules/@acme/` to keep those
   packages as your own.
 - A function's prefix, such as `main.`, doesn't say where your project's folder is, so give that
-  folder as a prefix too. Without it, the name has to be in both the path and the function's
-  package, as in Go's `acme.com/shop/vendor/orm.Get`.
+  folder as a prefix too.
 
-## The group key
-The signature changes with a release's folder, with library frames, and with where an overflow
-struck. Once a frame of yours counts, the key stays the same when line numbers change, when your
-code moves to another folder and your prefixes with it, and when library frames are renamed or more
-are put beside them. It also stays the same from one release of this package to the next, apart from
-the traces that are listed under "If you store keys". To see why two keys differ, compare `types`
-and `places`. If no frame counts, there's no key, and both are empty.
+## Grouping reports
+To group the reports of one bug, use `group_key`. The signature ignores line numbers, but it changes
+with a release's folder, with library frames, and with where an overflow struck. Once a frame of
+yours counts, the key stays the same when line numbers change, when your code moves to another
+folder and your prefixes with it, and when library frames are renamed or more are put beside them.
+
+To see why two keys differ, compare `types` and `places`, which are chosen by the rules below. If no
+frame counts, there's no key, and both lists are empty.
 
 - **Threads.** Nothing counts from the second heading on. In `go`, a heading is a message's line
   that starts with `goroutine ` and a number other than 0, after any margin. The other built-in
   formats have none.
 - **Places.** Your own frames count, shown or folded. If none is yours, every frame counts. A place
-  is the frame's function and file. Of the file, only what follows the last `/` or `\` is kept. In
-  the function, the text after each `$`, up to the next `$` or `.` or the end, is dropped if it has
-  a digit, so `Job.lambda$run$0` becomes `Job.lambda$run$`.
+  is the frame's function and file, as they're printed. Of the file, only what follows the last `/`
+  or `\` is kept. In the function, the text after each `$`, up to the next `$` or `.` or the end, is
+  dropped if it has a digit, so `Job.lambda$run$0` becomes `Job.lambda$run$`.
 - **Overflows.** If a message's line contains the format's words for an overflow, only the places
   that two or more counted frames have are kept, unless there are none such. The words are
   `java.lang.StackOverflowError` in `java`, `RecursionError` in `python`,
@@ -150,22 +141,10 @@ and `places`. If no frame counts, there's no key, and both are empty.
   type with a letter from a to z counts, which passes over a log's `ERROR:`. It heads the run just
   below it, or the one just above where the innermost frame comes last. `go` names no types.
 
-These rules are guesses, and have limits:
-- The key depends on your prefixes and library folders, so changing which frames are yours can
-  change it.
-- Moving a project can change the key if a frame is yours only by its function, and its package is
-  named for a library folder but isn't kept in one. With the name `vendor`, `acme.com/shop/vendor.G`
-  in `shop/suppliers/` becomes a dependency's when the project moves to `/srv/vendor/`. Giving your
-  project's folder as a prefix prevents that.
-- A cycle that isn't listed twice can still split a group, as in Node, which lists ten frames.
-- In `node`, a line that ends at the colon, as when a message is empty or begins with a line break,
-  names a type only if the name ends in `Error` or `Exception`. So a log's `Stack:` names none, and
-  nor does an error's `NotFound:`. That goes for the signature too.
-- Two bugs with the same types and places share a key, such as two in one function.
-
 ### If you store keys
-Earlier releases misread these traces, which can now have new keys. No other trace's key has
-changed, and only Node's errors below have new signatures.
+A key stays the same from one release of this package to the next, apart from the traces below.
+Earlier releases misread them, so they can now have new keys. Only the Node errors among them have
+new signatures.
 - A prefix matches a function only with its escapes undone, as `acme.com/shop.v2` does in Go. Those
   frames are now yours.
 - In `node`, a message's line ends at the colon after a type, as in `TypeError:` or
@@ -174,9 +153,12 @@ changed, and only Node's errors below have new signatures.
 - A prefix matches the type of a function's parameter, as `shop::` does in `lib::f(shop::Order)`, or
   that type's package has a library folder's name. The frame used to be taken for yours, or with
   library folders for a dependency's. The same goes for a relative path that's now taken for
-  parameters, as "Your own code" says.
+  parameters, as "Limits" says.
 
 ## Describing another format
+Give `Format` a pattern for each way that a frame is printed, and pass the result to `condense`.
+This one reads gdb's traces:
+
 ```stet
 const gdb = condenser.Format([
   "#<number> [ ][0x<text> in ]<function> (<text>) at <file>:<line>",
@@ -207,24 +189,94 @@ patterns narrow: a line of a message that matches one counts as a frame, unless 
 
 If any other hole is filled twice in a frame, only one of its texts is kept.
 
-`Format` fails with a `BadPattern` that says what's wrong. A line of a pattern may have up to 256
-holes, optional parts and stretches of text. `Format` also takes:
-- `order: :innermost_last`, if the frame where an error arose is printed last, as in Python.
-- `has_source_lines: true`, if lines that are indented further than a frame belong to it.
-- `errors: ["<error>: <text>"]`, to put each error's type in the signature and the group key.
-- `possible_errors: ["<error>:"]`, for lines that name a type only if it ends in `Error` or
-  `Exception`. They're tried after `errors`.
-- `messages: ["at <number>:<number>"]`, for lines that match a frame's pattern but aren't frames.
-- `raisers: ["panic"]`, for functions that raise an error for their caller, which is then shown.
-- `fatals: ["runtime.throw"]` and `runtime_prefixes: ["runtime."]`, for errors that a runtime raises
-  deep in its own code. Going outward from a function in `fatals`, the next frame that has none of
-  the prefixes is shown. If you give prefixes, the same goes for `raisers`. Both are plain text.
-- `omissions: ["... <count> more"]`, for lines that stand for frames which the error's wrapper
+If a pattern has a mistake, `Format` fails with a `BadPattern` that says what's wrong. After the
+frames' patterns, you can pass any of these, in this order:
+- `order: :innermost_last` says that the frame where an error arose is printed last, as in Python.
+- `has_source_lines: true` says that lines which are indented further than a frame belong to it.
+- `errors: ["<error>: <text>"]` finds each error's type, for the signature and the group key.
+- `messages: ["at <number>:<number>"]` matches lines that fit a frame's pattern but aren't frames.
+- `raisers: ["panic"]` matches functions that raise an error for their caller, which is then shown.
+- `omissions: ["... <count> more"]` matches lines that stand for frames which the error's wrapper
   lists. If they're all of the error's frames, the one where it arose is shown in the wrapper.
-- `headings: ["Thread <number>"]`, for the line that begins each thread. The group key takes the
+- `headings: ["Thread <number>"]` matches the line that begins each thread. The group key takes the
   first thread for the one that crashed.
-- `overflows: ["too deep"]`, for words that say that the stack overflowed. These are plain text, not
-  patterns, and any of them may be anywhere in a message's line.
+- `overflows: ["too deep"]` gives words that say that the stack overflowed. These are plain text,
+  not patterns, and any of them may be anywhere in a message's line.
+- `possible_errors: ["<error>:"]` matches lines that name a type only if it ends in `Error` or
+  `Exception`. They're tried after `errors`.
+- `fatals: ["runtime.throw"]` and `runtime_prefixes: ["runtime."]` are for errors that a runtime
+  raises deep in its own code. Going outward from a function in `fatals`, the next frame that has
+  none of the prefixes is shown. If you give prefixes, the same goes for `raisers`. Both lists are
+  plain text.
+
+## Limits
+Many of these remain because mending them would change signatures or keys that users have stored.
+You're likeliest to meet these three:
+- **`go mod vendor` needs your project's folder as a prefix.** With only `acme.com/` and the library
+  folder `vendor`, a vendored `acme.com/orm.Get` stays yours. Add a prefix such as `/srv/shop/`.
+- **Some Java frames with no line number are misread or missed.** `(Shop.java)` and `(Shop.kt)` are
+  read as the file `Shop`, so the signature and the key differ from those with a line number.
+  `(Shop.groovy)`, `(Shop.scala)` and a thread dump's `(java.base@17.0.15/Native Method)` are kept
+  as messages, and aren't counted. Compile with line numbers, or describe a format of your own.
+- **The signature can miss a cause's type.** In Java, that happens when the error above the cause
+  lists no frames, and in Python, when an error in a chain or a group was never raised. Use the
+  group key, which has every type that ends in `Error` or `Exception`.
+
+### Time and memory
+- A million frames take one to three seconds, and about 350 to 650 MB, depending on the frames. Any
+  other line takes nearly as much memory as a frame, even a blank one.
+- Many prefixes or library folders take longer. With 200 prefixes and one library folder, or one
+  prefix and 100 folders, a million frames can take 10 to 15 seconds. Use a few broad prefixes.
+
+### Reading a trace
+- A message's line that looks just like a frame counts as one, such as Node's `at config.yaml:3:5`,
+  a stack that's quoted in a message, or Go's `Dial()` above `host:80`. It can be folded, and if it
+  ends the message, it's shown in place of the frame where the error arose.
+- The frame where a Go error arose can be folded if the error is raised by way of a package outside
+  the runtime, as it is for a misused mutex. A frame of your own is still shown.
+- Python's `faulthandler` dumps have no frames in the format `python`. Describe them with the
+  pattern `File "<file>", line <line> in <function>`.
+- A line of a pattern may have up to 256 holes, optional parts and stretches of text.
+
+### Whose a frame is
+- A prefix that ends partway through a library folder's name makes that folder yours, as
+  `/srv/shop/node` does to `node_modules`. End the prefix with a `/`.
+- A library folder can be missed if the frame's `<detail>` mentions its file, as Lua's
+  `in function </srv/shop/vendor/web.lua:10>` does. Match that part with `<text>` instead.
+- With an empty prefix, an unpaired parenthesis in a path can hide a library folder. Give your
+  project's folder as the prefix instead.
+- `void shop::f(shop::Order)` starts with its return type, so the prefix `shop::` doesn't match it.
+  Give its folder as a prefix too.
+- A parameter's type is taken for a path if it comes right after ` (` and its first name has a `/`,
+  or if a pattern reads the function's name as part of the file. So for `void f(int) /a.cc:1`, write
+  `<function> /<file>:<line>`, and not `<function> <file>:<line>`.
+- A relative path with parentheses in its first folder can be taken for parameters, if the
+  function's name leaves a `(` or a `<` open, or is Node's `async` or `new`.
+- The demo takes `--library-folder NAME`, with a space, for two prefixes. Write it with `=`.
+
+### Types, signatures and keys
+- Two bugs with the same types and places share a key, such as two in one function.
+- Changing your prefixes or library folders can change which frames are yours, and so the key.
+- Moving a project can change the key if a frame is yours only by its function, and its package is
+  named for a library folder but isn't kept in one. With the name `vendor`, `acme.com/shop/vendor.G`
+  in `shop/suppliers/` becomes a dependency's when the project moves to `/srv/vendor/`. Giving your
+  project's folder as a prefix prevents that.
+- An overflow's group can split if its cycle isn't listed twice, as in Node, which lists ten frames
+  unless you raise `Error.stackTraceLimit`.
+- An overflow's key can rest on a place that comes up twice outside its cycle, such as a decorator
+  or an overload. That can join two bugs' groups, or split one.
+- A Python error has no type if its class is local, as in `mk.<locals>.AError`, or if its name isn't
+  ASCII. Such errors are told apart only by their frames.
+- In Node, a line that ends at the colon, as when a message is empty, names a type only if the name
+  ends in `Error` or `Exception`. So a log's `Stack:` names none, and nor does `NotFound:`.
+- In Node, `cause: TypeError: y` has the type `cause`, and `Uncaught TypeError: x` has none. Nor has
+  a line that starts with a byte order mark. Strip what comes before the type first.
+- A Go panic has no key if a later line of its message begins like `goroutine 3 stuck`, since that
+  counts as the first heading. Fall back on the signature. A whole stack that's quoted in the
+  message counts as the thread that crashed.
+- A frame of a Java hidden class, such as `a.Rule/0x00007f4fec000400.check`, loses its method's
+  name, so crashes in two of its methods can share a signature and a key. Java prints those frames
+  under `-XX:+ShowHiddenFrames`.
 
 ## What's proved
 The proofs hold for every trace and format, and any prefixes and library folders. But they take
@@ -235,7 +287,7 @@ these answers from the code, and don't show that they're right:
   library's can be folded, and left out of the key.
 - **Each frame's place.**
 
-Those are only tested, and REVIEWS.md has cases where the first two are wrong. Given them:
+Those are only tested, and "Limits" has cases where they're wrong. Given them, this is proved:
 - **Nothing is lost or moved.** Every line of the trace belongs to a frame or a message. Each of
   those is shown word for word and in order, or is a frame that's counted in the fold that replaces
   it. `text` is the pieces put together, and each starts a new line.
@@ -272,33 +324,46 @@ The claims are on `condense`, `entries_of`, `crashed_thread` and `is_dependency`
 proved.stet. promises.stet and group_rules.stet define their terms.
 
 ## What's only tested
-- **Reading a trace:** which lines are frames, and their functions, files, lines and types of error.
-  The proofs start from that reading, so they don't show that a line number stays out of a file's
-  name, or that a message isn't taken for a frame. It's tested on real traces from the four
-  runtimes, also renumbered, and on generated ones in each format, whose short text and signature
-  have to match exactly. Generated messages that resemble frames are put above real traces, and a
-  Node error has to keep its type under generated wordings.
-- **Which frames are yours.** The claims define that just as the code does, and take its answer for
-  where the parameters end. tests/ownership.tests checks it on generated names, folders, Go modules,
-  parameters and class loaders. Windows paths haven't been tried on Node.
-- **Which frames are a dependency's.** The claims take the code's answer for that. ownership.tests has
-  examples of each rule, and tests/ownership.tests generates Node's names and folders. Generated crashes
-  in each format have to fold and group as if their dependencies were outside the project, also
-  after it moves into a folder with a library folder's name.
-- **Finding an origin by `raisers`, `fatals` or `omissions`.** tests/origins.tests makes up Go's
-  panics and fatal errors and Java's causes, and looks for the frame where each arose.
-- **That recursion is folded,** that a cycle is the shortest one, and that nothing more is folded
-  than NOTES.md says. Generated traces are compared with a plain model of those rules.
-- **The rest of a fold's line:** the words after its count, and which margin and line end it has.
-- **The signature's value,** and that different crashes get different ones. It's pinned for a real
-  trace in each format.
-- **What the key starts from:** which lines are headings or tell of an overflow, and each frame's
-  place. tests/keys.tests compares generated traces with a plain model of the key's rules. Generated
-  crashes in each format are also renumbered, moved to other folders and given other library frames.
-- **The key's value,** and that different lists get different ones. It's pinned for a real trace in
-  each format.
-- **Time.** test/large.stet condenses traces of 300,000 frames, and generated patterns are tried on
+- **Reading a trace** is tested on real traces from the four runtimes, also renumbered, and on
+  generated ones in each format, whose short text and signature have to match exactly. Generated
+  messages that resemble frames are put above real traces, and a Node error has to keep its type
+  under generated wordings. The proofs don't show that a line number stays out of a file's name, or
+  that a message isn't taken for a frame.
+- **Which frames are yours** is tested on generated names, folders, Go modules, parameters and class
+  loaders. The claims define it just as the code does, and take the code's answer for where the
+  parameters end. Windows paths haven't been tried on Node.
+- **Which frames are a dependency's** is tested on examples of each rule, and on generated names and
+  folders. Generated crashes in each format have to fold and group as if their dependencies were
+  outside the project, also after it moves into a folder with a library folder's name.
+- **Finding an origin by `raisers`, `fatals` or `omissions`** is tested on generated Go panics, Go
+  fatal errors and Java causes.
+- **Folding recursion** is compared with a plain model on generated traces. That also checks that a
+  cycle is the shortest one, and that nothing more is folded than NOTES.md says.
+- **The rest of a fold's line** is checked on examples and generated traces. That covers its margin,
+  the words after its count, and its line end.
+- **What the key starts from** is each frame's place, and which lines are headings or tell of an
+  overflow. Generated traces are compared with a plain model of the key's rules. Generated crashes
+  in each format are also renumbered, moved to other folders and given other library frames.
+- **The values of the signature and the key** are pinned for a real trace in each format, and
+  examples check that different crashes get different ones.
+- **Time** is tested by condensing traces of 300,000 frames, and by trying generated patterns on
   long lines that nearly match.
 
-slow/add.sh adds the package to a new program, which repeats some of the proofs. Run it after you
-change one.
+## Working on the package
+NOTES.md has the rules that a change has to keep. `condense` is in condenser.stet, and these files
+do its work:
+
+| Job | Files |
+|-|-|
+| Describing a format | format.stet and pattern.stet, with the built-in ones in runtimes.stet |
+| Reading a trace | layout.stet, with lines.stet, messages.stet and origins.stet |
+| Deciding whose a frame is | ownership.stet |
+| Finding a frame's true path | misreadings.stet, with parameters.stet and paths.stet |
+| Folding | folding.stet and pieces.stet |
+| Naming a crash | signature.stet, grouping.stet and places.stet |
+
+Examples of a module's rules are in the .tests file beside it. tests/ checks the package from
+outside, by subject, and has the slow models and shared helpers. test/ has scripts.
+
+Check a change with `stet prove --thorough` and `stet test --thorough --scripts`. If you changed a
+proof, run slow/add.sh too. It adds the package to a new program, which repeats some of the proofs.

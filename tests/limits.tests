@@ -1,5 +1,5 @@
-// Pins answers that are known limits. Users store signatures and keys, so even a wrong one mustn't
-// change by accident.
+// Pins some answers that README.md gives under "Limits". Users store signatures and keys, so even a
+// wrong one mustn't change by accident.
 
 import condenser { Format, Place, condense, go, java, python }
 
