@@ -3,8 +3,6 @@
 // A name in angle brackets is a hole, square brackets hold an optional part, and a backslash makes
 // the next character stand for itself.
 
-import hint
-
 // What the holes of a pattern matched. A field is empty if no hole filled it, but a detail, which
 // may be filled with no text, is none.
 pub data Fields {
@@ -118,6 +116,12 @@ pub fn Pattern.new(source: Str) -> Pattern fails BadPattern {
 
 pub fn Pattern.has(self, hole: Hole) -> Bool { @steps.has(:hole(hole)) }
 
+// The byte that a step begins with, if it's a literal.
+fn Pattern.first_byte_of(self, index: Int) -> u8? {
+  some(:literal(text)) = @steps.get(index) else return none
+  text.get(0)
+}
+
 // Matches the whole of a line, and returns `earlier` with the fields that this pattern fills.
 pub fn Pattern.read(self, line: Str, earlier: Fields = Fields {}) -> Fields? {
   from line, earlier
@@ -164,8 +168,12 @@ fn Search.matches(edit self, pattern: Pattern, index: Size, at: Size) -> Bool {
     }
     :hole(hole) => {
       (first_end, last_end) = @untried_ends(hole, index, at) else return false
+      next_byte = pattern.first_byte_of(index + 1)
       for nearest in first_end..=last_end {
         end = if hole == :longest_text { last_end - (nearest - first_end) } else { nearest }
+
+        // Most ends fail on the next byte, and a call for each would take much of the time.
+        if next_byte is some(byte) and @line.get(end) != byte { continue }
         if @line.is_boundary(end) and @matches(pattern, index + 1, end) {
           // Two details in a line make one, with all that's between them.
           if hole == :detail { @detail_end = max(@detail_end, end) }
@@ -186,9 +194,6 @@ const name_characters = ascii_set_where(c => c.is_letter() or c.is_digit() or c 
 // text may end anywhere, and the other holes take all that they can.
 fn Search.untried_ends(edit self, hole: Hole, index: Size, at: Size) -> (Int, Int)? {
   proved require index / steps_per_word < @tried.size and at <= @line.size
-
-  // Inlining this into `matches` makes a Java trace take a sixth longer.
-  hint.no_inline()
 
   end = match hole {
     :function | :file => return @free_text_ends(index, at + 1)
