@@ -184,6 +184,7 @@ fn hide_in_stack(stack: [Entry], rules: Rules, edit fates: [Fate]) {
       if stack[at].is_buried_origin or promises.is_own(stack[at], rules.project) { stays[at] }
     }
 
+    // The first frame with each site is never hidden as a repeat.
     invariant every at in 0..stack.size {
       if firsts[at] == at { fates[at] is none }
     }

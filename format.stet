@@ -27,6 +27,8 @@ pub type Format {
 
 internal data LinesPattern { lines: List<Pattern> } where lines.size >= 1
 
+// Makes a format, or fails at the first pattern that has a mistake.
+//
 // Which lines are frames:
 // - `frames` are tried in order, and one with line breaks describes a frame of several lines.
 // - `order` says at which end of its frames an error arose.

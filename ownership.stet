@@ -1,7 +1,7 @@
 // Decides whose a frame is. It's the user's if one of their prefixes matches its function or its
 // path, unless it's a dependency's, which their project keeps in a library folder.
 //
-// Only the user's frames count for the group key, so a new answer here changes stored keys.
+// The group key depends on which frames are the user's, so a new answer here changes stored keys.
 
 import ./layout { Entry, Site }
 import ./misreadings { path_after, path_has_prefix, rejoined_call }
